@@ -1,0 +1,42 @@
+import ./automaton { Pattern }
+
+data Scan { matches: List<(Int, Int)> = [], undecided_from: Int }
+
+// In both the pattern and the text, ^ stands for ESC.
+fn scan(pattern: Str, text: Str) -> Scan {
+  patterns = Automaton.new([Pattern { bytes: pattern.bytes.replace("^", "\u{1b}"), owner: 0 }])
+  var scanner = Scanner.new(patterns), matches = List<(Int, Int)>()
+  for at, byte in text.bytes.replace("^", "\u{1b}") {
+    scanner.step(patterns, byte, (start, _) => matches.push_unique((start, at + 1)))
+  }
+
+  Scan { matches, undecided_from: scanner.undecided_from(patterns) }
+}
+
+test "a match steps over noise, and leaves out the noise around it" {
+  expect scan("abc", "xabcx").matches == [(1, 4)]
+  expect scan("abc", "\na\r\nb\nc\n").matches == [(1, 7)]
+  expect scan("abc", "^[1ma^[0m^[Kb^(Bc^[m").matches == [(4, 17)]
+}
+
+test "a code that's never finished is ordinary text" {
+  expect scan("a-", "a^[3-").matches == []
+  expect scan("a^[3-", "a\n^[3^[m-").matches == [(0, 9)]
+}
+
+test "a match may begin or end inside a code" {
+  expect scan("mypw", "^[3my^[0m\npw").matches == [(3, 12)]
+  expect scan("123", "^[01234m").matches == [(3, 6)]
+  expect scan("1m", "^[31m").matches == [(3, 5)]
+  expect scan("a^[3", "a^[31m").matches == [(0, 4)]
+}
+
+test "only what could still become a match is undecided" {
+  expect scan("abc", "xxab").undecided_from == 2
+  expect scan("abc", "xxab\n^[3").undecided_from == 2
+  expect scan("abc", "xxab^[3 ").undecided_from == 8
+  expect scan("abc", "xxabc").undecided_from == 5
+  expect scan("abc", "xx\n^[3").undecided_from == 6
+  expect scan("aba", "aba").undecided_from == 2
+  expect scan("mypw", "^[0m^[0m").undecided_from == 3
+}
