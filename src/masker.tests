@@ -1,0 +1,100 @@
+import random
+import ./model
+
+// The patterns belong to two owners in turn.
+fn masker_for(patterns: [List<u8>]) -> Masker {
+  owned = List.filled_by(patterns.size, i => Pattern { bytes: patterns[i], owner: u32(i % 2) })
+  Masker.new(owned, 2, "***")
+}
+
+// The input has a | between reads, and the result has one after the output of each read.
+fn run(patterns: Str, reads: Str) -> (Text, List<Int>) {
+  var masker = masker_for(patterns.words().map(word => copy word.bytes)), out = List<u8>()
+  for chunk in reads.split('|') {
+    masker.feed(chunk, edit out)
+    out.push('|')
+  }
+
+  counts = masker.finish(edit out)
+  (out.into_text_lossy(), counts)
+}
+
+test run {
+  "", "a|b"                           => ("a|b|", [0, 0])
+  "secret", "a sec|ret b"             => ("a |*** b|", [1, 0])
+  "secret", "a sec|ond"               => ("a |second|", [0, 0])
+  "secret", "a sec"                   => ("a |sec", [0, 0])
+  "secret", "secretsecret"            => ("******|", [2, 0])
+  "secret", "se\r|\ncr\u{1b}[|0met\n" => ("||***\n|", [1, 0])
+  "abcd cdef", "abcd|ef."             => ("***|.|", [1, 1])
+  "abcd cdef", "abcd|e|."             => ("***||e.|", [1, 0])
+  "b abxbc", "abxb|c"                 => ("|***|", [1, 1])
+  "b abxbc", "abxb|."                 => ("|a***x***.|", [2, 0])
+  "aa", "aaa|aa|."                    => ("***||.|", [1, 0])
+}
+
+// Compares the output with the model's after every read, and the counts at the end.
+fn check_against_model(patterns: [List<u8>], text: [u8], read_size: Int) {
+  var masker = masker_for(patterns), out = List<u8>(), fed = 0
+  found = model.matches(text, patterns)
+  for chunk in text.chunks(read_size) {
+    masker.feed(chunk, edit out)
+    fed += chunk.size
+    undecided = model.undecided_from(text[..fed], patterns)
+    expect out == model.output(text[..fed], found.filter(each => each.end <= fed), undecided)
+  }
+
+  counts = masker.finish(edit out)
+  expect out == model.output(text, found, text.size)
+  expect counts == List.filled_by(2, owner => model.mask_count(found, i => i % 2 == owner))
+}
+
+// These few pieces make whole codes, broken codes and patterns that look like parts of codes.
+const pieces: List<Text> = ["a", "a", "b", "m", "m", "1", "B", "[", "\u{1b}"]
+
+const noises: List<Text> = [
+  "\n",
+  "\r\n",
+  "\u{1b}[m",
+  "\u{1b}[1m",
+  "\u{1b}(B",
+  "\u{1b}[",
+  "\u{1b}[1",
+]
+
+fn pick(edit rng: random.Rng, choices: [Text]) -> Str { choices[rng.below(choices.size)] }
+
+fn random_patterns(edit rng: random.Rng) -> List<List<u8>> {
+  shortest = 1 + rng.below(5)
+  List.filled_by(1 + rng.below(4), _ => {
+    List.filled_by(shortest + rng.below(3), _ => pick(edit rng, pieces)[0])
+  })
+}
+
+// Whole and partial copies of the patterns, with noise in them and stray bytes between them.
+fn random_text(edit rng: random.Rng, patterns: [List<u8>], size: Int) -> List<u8> {
+  var text = List<u8>()
+  while text.size < size {
+    pattern = patterns[rng.below(patterns.size)]
+    for byte in pattern[if rng.below(3) == 0 { rng.below(pattern.size) } else { 0 }..] {
+      while rng.below(4) == 0 { text.extend(pick(edit rng, noises)) }
+      if rng.below(12) == 0 { break }
+      text.push(byte)
+    }
+
+    while rng.below(2) == 0 { text.extend(pick(edit rng, pieces)) }
+  }
+
+  text
+}
+
+test "agrees with the model after every read" (seed: u32) {
+  var rng = random.new(seed)
+  for _ in 0..5 {
+    patterns = random_patterns(edit rng)
+    text = random_text(edit rng, patterns, 40)
+    for read_size in [1, 2 + rng.below(12), text.size] {
+      check_against_model(patterns, text, read_size)
+    }
+  }
+}

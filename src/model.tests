@@ -1,0 +1,94 @@
+// A slow and obvious masker, which tries every stretch of the text. It uses none of the program's
+// code.
+
+// The size of the color code at the start of the text, or 0 if there isn't a whole one.
+fn code_size(text: [u8]) -> Int {
+  if text.starts_with("\u{1b}(B") { return 3 }
+  if not text.starts_with("\u{1b}[") { return 0 }
+  end = text.skip(2, ascii_set("0123456789:;<=>?"))
+  if end < text.size and text[end].is_letter() { end + 1 } else { 0 }
+}
+
+// What's left without color codes and line breaks.
+pub fn visible(text: [u8]) -> List<u8> {
+  var kept = List<u8>(), at = 0
+  while at < text.size {
+    size = code_size(text[at..])
+    if size == 0 and text[at] != '\r' and text[at] != '\n' { kept.push(text[at]) }
+    at += max(size, 1)
+  }
+
+  kept
+}
+
+// Whether more text could complete a match that starts at this text's first byte, perhaps after it
+// has finished a color code.
+fn could_grow(text: [u8], patterns: [List<u8>]) -> Bool {
+  ["", "B", "[B"].any(ending => {
+    longer = concat([text, ending])
+    visible(longer).size <= visible(text).size and is_partial_match(longer, patterns)
+  })
+}
+
+fn is_partial_match(text: [u8], patterns: [List<u8>]) -> Bool {
+  seen = visible(text)
+  starts_visibly(text) and patterns.any(pattern => pattern.starts_with(seen) and pattern != seen)
+}
+
+fn starts_visibly(text: [u8]) -> Bool {
+  code_size(text) == 0 and text[0] != '\r' and text[0] != '\n'
+}
+
+// Only saves time, since a match's first byte is its pattern's.
+fn starts(text: [u8], patterns: [List<u8>]) -> List<Int> {
+  List.filled_by(text.size, at => at).filter(at => patterns.any(pattern => pattern[0] == text[at]))
+}
+
+pub fn undecided_from(text: [u8], patterns: [List<u8>]) -> Int {
+  starts(text, patterns).first_where(start => could_grow(text[start..], patterns)) else text.size
+}
+
+pub data Match { start: Int, end: Int, pattern: Int }
+
+pub fn matches(text: [u8], patterns: [List<u8>]) -> List<Match> {
+  var found = List<Match>()
+  for start in starts(text, patterns) {
+    for end in start + 1..=text.size {
+      seen = visible(text[start..end])
+      if not patterns.has(seen) or not starts_visibly(text[start..end]) { continue }
+      if visible(text[start..end - 1]).size >= seen.size { continue }  // It ends with noise.
+      for pattern, bytes in patterns {
+        if bytes == seen { found.push(Match { start, end, pattern }) }
+      }
+    }
+  }
+
+  found
+}
+
+// Where the mask over this byte starts. Two neighbors share a mask if one match covers both.
+fn mask_start(found: [Match], at: Int) -> Int {
+  var start = at
+  while found.any(each => each.start < start < each.end) { start -= 1 }
+  start
+}
+
+// The output that's certain if no other match can start before `undecided`.
+pub fn output(text: [u8], found: [Match], undecided: Int) -> List<u8> {
+  var out = List<u8>()
+  for at, byte in text {
+    if not found.any(each => each.start <= at < each.end) {
+      if at < undecided { out.push(byte) }
+    } else if at <= undecided and mask_start(found, at) == at {
+      out.extend("***")
+    }
+  }
+
+  out
+}
+
+// How many masks hide one of these patterns.
+pub fn mask_count(found: [Match], is_wanted: fn(Int) -> Bool) -> Int {
+  wanted = found.filter(each => is_wanted(each.pattern))
+  Set.of(wanted.map(each => mask_start(found, each.start))).size
+}
