@@ -34,12 +34,14 @@ test run {
 }
 
 // Compares the output with the model's after every read, and the counts at the end.
-fn check_against_model(patterns: [List<u8>], text: [u8], read_size: Int) {
+fn check_against_model(patterns: [List<u8>], text: [u8], read_size: Int, max_tail: Int) {
   var masker = masker_for(patterns), out = List<u8>(), fed = 0
-  found = model.matches(text, patterns)
+  masker.max_tail = max_tail
+  found = model.matches(text, patterns) + model.overlong(text, patterns, max_tail)
   for chunk in text.chunks(read_size) {
     masker.feed(chunk, edit out)
     fed += chunk.size
+    expect masker.tail.held.size <= max_tail
     undecided = model.undecided_from(text[..fed], patterns)
     expect out == model.output(text[..fed], found.filter(each => each.end <= fed), undecided)
   }
@@ -93,8 +95,29 @@ test "agrees with the model after every read" (seed: u32) {
   for _ in 0..5 {
     patterns = random_patterns(edit rng)
     text = random_text(edit rng, patterns, 40)
+    max_tail = if rng.below(2) == 0 { 8 + rng.below(8) } else { 1000 }
     for read_size in [1, 2 + rng.below(12), text.size] {
-      check_against_model(patterns, text, read_size)
+      check_against_model(patterns, text, read_size, max_tail)
     }
   }
+}
+
+test "endless noise inside a secret is neither held nor a way to leak it" {
+  (opening, filler, closing) = each(("", "\n", ""), ("", "\u{1b}[0m", ""), ("\u{1b}[", "1;", "m"))
+  var masker = masker_for([copy "mysecret".bytes]), out = List<u8>()
+  masker.feed("a mysecre{opening}", edit out)
+  for _ in 0..8 {
+    masker.feed(filler.repeat(10_000 / filler.size), edit out)
+    expect masker.tail.held.size <= 65_536 + 64 * 8
+  }
+
+  masker.feed("{closing}t b", edit out)
+  expect masker.finish(edit out) == [1, 0]
+  expect out == "a *** b".bytes
+}
+
+test "innocent text is unchanged up to the bound, and masked beyond it" {
+  blank_lines = "\n".repeat(65_536 + 64 * 6 - 3)
+  expect run("secret", "sec{blank_lines}|ond") == ("|sec{blank_lines}ond|", [0, 0])
+  expect run("secret", "sec{blank_lines}\n|ond") == ("***|ond|", [0, 0])
 }

@@ -48,7 +48,18 @@ pub fn undecided_from(text: [u8], patterns: [List<u8>]) -> Int {
   starts(text, patterns).first_where(start => could_grow(text[start..], patterns)) else text.size
 }
 
-pub data Match { start: Int, end: Int, pattern: Int }
+// One with no pattern is a partial match that grew too long to hold.
+pub data Match { start: Int, end: Int, pattern: Int? }
+
+pub fn overlong(text: [u8], patterns: [List<u8>], max_tail: Int) -> List<Match> {
+  var found = List<Match>()
+  for end in max_tail..=text.size {
+    start = undecided_from(text[..end], patterns)
+    if end - start > max_tail { found.push(Match { start, end, pattern: none }) }
+  }
+
+  found
+}
 
 pub fn matches(text: [u8], patterns: [List<u8>]) -> List<Match> {
   var found = List<Match>()
@@ -89,6 +100,6 @@ pub fn output(text: [u8], found: [Match], undecided: Int) -> List<u8> {
 
 // How many masks hide one of these patterns.
 pub fn mask_count(found: [Match], is_wanted: fn(Int) -> Bool) -> Int {
-  wanted = found.filter(each => is_wanted(each.pattern))
+  wanted = found.filter(each => each.pattern is some(pattern) and is_wanted(pattern))
   Set.of(wanted.map(each => mask_start(found, each.start))).size
 }

@@ -36,6 +36,9 @@ pub fn Tail.hide(edit self, found: Span, owner: u32) {
   }
 }
 
+// Masks a stretch that isn't known to be a match.
+pub fn Tail.hide_uncounted(edit self, span: Span) { _ = @spans.cover(span) }
+
 // Writes all that it can, given that no later match will start before `undecided_from`.
 //
 // A mask is written as soon as its start is certain. Its span is kept while it can still grow, and
