@@ -1,5 +1,6 @@
 // Works out the forms in which a secret could appear in a log.
 import ./noise
+import ./sixbit
 
 type Escaping =
   | verbatim
@@ -48,7 +49,7 @@ fn entity(byte: u8) -> List<u8> {
 // codes as it does over any others, so the forms leave them out.
 pub fn of(secret: [u8]) -> List<List<u8>> {
   var forms = List<List<u8>>()
-  for form in Escaping.all.map(escaping => escape(escaping, secret)) {
+  for form in Escaping.all.map(escaping => escape(escaping, secret)) + sixbit.forms(secret) {
     visible = noise.strip(form)
     if not visible.is_empty() { forms.push_unique(visible) }
   }
