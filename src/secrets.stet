@@ -1,0 +1,67 @@
+// Reads the list of secrets. Each line is NAME=VALUE, NAME:base64=VALUE, a # comment or blank.
+must not panic
+
+import codec
+import ./noise
+
+// Most secrets have one value. One that's written with quotes or spaces around it has two.
+pub data Secret { name: Text, values: List<List<u8>> }
+
+// No message has any of the line's text, since even what looks like a name may be a stray secret.
+pub table Problem | message: LogLine {
+  bad_line        | "expected NAME=VALUE or NAME:base64=VALUE"
+  bad_name        | "a name is made of letters, digits, '_', '-' and '.'"
+  repeated_name   | "this name is already in use"
+  bad_base64      | "the value isn't base64"
+  empty_value     | "the value has nothing to mask"
+}
+
+pub data BadLine { line_number: Int, problem: Problem }
+
+const name_bytes = ascii_set_where(c => c is 'a'..='z' | 'A'..='Z' | '0'..='9' | '_' | '-' | '.')
+
+pub fn parse(file: [u8]) -> List<Secret> fails BadLine {
+  var secrets = List<Secret>(), names = Set<Text>()
+  for index, line in file.lines() {
+    if line.trim().is_empty() or line.starts_with("#") { continue }
+    line_number = index + 1
+    secret = parse_line(line) catch problem { fail BadLine { line_number, problem } }
+    if names.has(secret.name) { fail BadLine { line_number, problem: :repeated_name } }
+    names.add(secret.name)
+    secrets.push(secret)
+  }
+
+  secrets
+}
+
+fn parse_line(line: [u8]) -> Secret fails Problem {
+  (label, some(written)) = line.cut('=') else fail :bad_line
+
+  // This is a bare token that ends in ==. Taken as a name, it would go unmasked, and be printed
+  // too.
+  if not written.is_empty() and written.all(byte => byte == '=') { fail :bad_line }
+
+  encoded_name = label.strip_suffix(":base64")
+  name = encoded_name else label
+  if name.is_empty() or name.skip(0, name_bytes) < name.size { fail :bad_name }
+
+  values: List<List<u8>> = if encoded_name is none {
+    readings(written)
+  } else {
+    [codec.from_base64(written.trim()) else fail :bad_base64]
+  }
+
+  if values.any(value => noise.strip(value).is_empty()) { fail :empty_value }
+  Secret { name: name.utf8_lossy(), values }
+}
+
+// The spaces or quotes around a value may or may not belong to it. A wrong guess would leak the
+// secret, so this returns both readings.
+fn readings(written: [u8]) -> List<List<u8>> {
+  var bare = written.trim()
+  if bare.size >= 2 and bare[0] is '"' | '\'' and bare[bare.size - 1] == bare[0] {
+    bare = bare[1..bare.size - 1]
+  }
+
+  if bare == written { [written] } else { [written, bare] }
+}
