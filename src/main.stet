@@ -7,6 +7,7 @@ import system
 import ./automaton { Pattern }
 import ./forms
 import ./masker { Masker }
+import ./masks
 import ./secrets { Secret }
 
 // Copies a build log from standard input to standard output, and masks the secrets in it.
@@ -65,7 +66,9 @@ fn run(options: Options) {
     io.print_error("logmask: no secrets are listed, so nothing is masked")
   }
 
-  _ = mask_log(Masker.new(patterns_for(listed), listed.size, "***"))
+  patterns = patterns_for(listed)
+  mask = masks.choose(patterns) else fail Failure.bad_input("every mask could be part of a secret")
+  _ = mask_log(Masker.new(patterns, listed.size, mask))
 }
 
 // Prints the message on standard error, with any control characters escaped, and returns the code.

@@ -21,6 +21,17 @@ test "each kind of form is masked" with scenarios {
   })
 }
 
+test "a mask never completes a secret" with scenarios {
+  with_secrets("A=hunter2\nB=pass*", () => { expect masked("passhunter2") == "pass###" })
+}
+
+test "a list that leaves no safe mask is refused" with scenarios {
+  with_secrets("A=a***###~~~███¤¤¤", () => {
+    expect run_command("secrets", input: "b")
+      == CommandResult { exit_code: 2, stderr: "logmask: every mask could be part of a secret\n" }
+  })
+}
+
 test "text comes out while the input is still open" with scenarios {
   with_secrets("A=hunter2", () => {
     process = start_command("secrets")
