@@ -111,3 +111,14 @@ pub fn Automaton.each_match(self, state: State, found: fn(Int, u32)) {
     matched = @nodes[node.fallback].longest_match
   }
 }
+
+// Whether any pattern occurs in the text.
+pub fn Automaton.occurs_in(self, text: [u8]) -> Bool {
+  var state = root
+  for byte in text {
+    state = @next(state, byte)
+    if @nodes[state].longest_match != root { return true }
+  }
+
+  false
+}

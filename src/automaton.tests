@@ -8,6 +8,8 @@ test "finds what a plain search finds" (words: List<Word>, letters: List<Letter>
   patterns = List.filled_by(words.size, i => Pattern { bytes: bytes_of(words[i]), owner: u32(i) })
   automaton = Automaton.new(patterns)
   text = bytes_of(letters)
+  expect automaton.occurs_in(text) == patterns.any(pattern => text.contains(pattern.bytes))
+
   var state = root
   for at, byte in text {
     state = automaton.next(state, byte)

@@ -1,4 +1,4 @@
-// logmask SECRETS
+// logmask SECRETS [--counts FILE]
 //
 // Copies standard input to standard output as it arrives, with the listed secrets masked.
 import cli
@@ -13,6 +13,7 @@ import ./secrets { Secret }
 // Copies a build log from standard input to standard output, and masks the secrets in it.
 data Options {
   secrets: cli.File,  // a file with a line for each secret: NAME=VALUE or NAME:base64=VALUE
+  counts: cli.File?,  // write the count for each secret here, and not to standard error
 }
 
 Options is cli.Cli { secrets as "SECRETS" }
@@ -60,7 +61,32 @@ fn mask_log(take masker: Masker) -> List<Int> {
   counts
 }
 
+fn write_counts(file: Path?, names: [Text], counts: [Int]) {
+  lines = List.filled_by(names.size, i => "{names[i]} {counts[i]}")
+  if file is not none {
+    io.save_or_print(file, add => {
+      for line in lines { add("{line}\n") }
+    }) catch e {
+      fail Failure.write_failed("the counts are lost: {e}")
+    }
+  } else {
+    for line in lines { io.print_error(line) }
+  }
+}
+
+fn refuse_to_overwrite_secrets(options: Options) {
+  counts = options.counts else return
+  is_same = io.is_same_file(counts.path(), options.secrets.path()) catch e {
+    fail Failure.bad_input("{e}")
+  }
+
+  if is_same {
+    fail Failure.bad_input("--counts would overwrite the secrets")
+  }
+}
+
 fn run(options: Options) {
+  refuse_to_overwrite_secrets(options)
   listed = read_secrets(options.secrets)
   if listed.is_empty() {
     io.print_error("logmask: no secrets are listed, so nothing is masked")
@@ -68,7 +94,11 @@ fn run(options: Options) {
 
   patterns = patterns_for(listed)
   mask = masks.choose(patterns) else fail Failure.bad_input("every mask could be part of a secret")
-  _ = mask_log(Masker.new(patterns, listed.size, mask))
+  masker = Masker.new(patterns, listed.size, mask)
+
+  // A name can give a secret away too, as in admin=admin.
+  names = listed.map(secret => if masker.has_pattern_in(secret.name) { mask } else { secret.name })
+  write_counts(options.counts?.path(), names, mask_log(masker))
 }
 
 // Prints the message on standard error, with any control characters escaped, and returns the code.

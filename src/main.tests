@@ -1,5 +1,5 @@
 // These tests run the real main on a simulated machine.
-import server/scenarios { CommandResult, becomes_true, run_command, start_command }
+import server/scenarios { CommandResult, becomes_true, read_file, run_command, start_command }
 
 // Runs a test's commands on a machine whose file "secrets" has this text.
 fn with_secrets(listed: Str, scene: fn()) {
@@ -18,6 +18,35 @@ test "each kind of form is masked" with scenarios {
     expect masked("Basic bWU6cEBzcyJ3J3Jk") == "Basic bWU6***"
     expect masked("(p@\u{1b}[01;31m\u{1b}[Kss\u{1b}[m\"w\r\n'rd)") == "(***)"
     expect masked("line1\r\nline2 line1\\nline2") == "*** ***"
+  })
+}
+
+test "each secret gets a count, in the order of the list" with scenarios {
+  with_secrets("Z=abcdef\nB=defghi\nSAME=abcdef\nUNUSED=qwerty", () => {
+    log = "abcdefghi, YWJjZGVm."
+    counts = "Z 2\nB 1\nSAME 2\nUNUSED 0\n"
+    expect run_command("secrets", input: log)
+      == CommandResult { stdout: "***, ***.", stderr: counts }
+    expect run_command("secrets --counts c", input: log) == CommandResult { stdout: "***, ***." }
+    expect read_file("c") == counts
+  })
+}
+
+test "the counts hide a name that has a secret in it" with scenarios {
+  with_secrets("db.admin=admin", () => {
+    expect run_command("secrets", input: "admin")
+      == CommandResult { stdout: "***", stderr: "*** 1\n" }
+  })
+}
+
+test "the counts never replace the secrets, and losing them is a failure" with scenarios {
+  with_secrets("A=hunter2", () => {
+    expect run_command("secrets --counts ./secrets")
+      == CommandResult { exit_code: 2, stderr: "logmask: --counts would overwrite the secrets\n" }
+    expect read_file("secrets") == "A=hunter2"
+
+    result = run_command("secrets --counts missing/c", input: "hunter2")
+    expect result.exit_code == 3 and result.stdout == "***"
   })
 }
 

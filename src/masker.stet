@@ -37,6 +37,9 @@ pub fn Masker.finish(take self, edit out: List<u8>) -> List<Int> {
   @tail.counts()
 }
 
+// Whether a text that has no noise contains a pattern. The text is no part of the stream.
+pub fn Masker.has_pattern_in(self, text: [u8]) -> Bool { @patterns.occurs_in(text) }
+
 fn Masker.step(edit self, byte: u8) {
   end = @scanner.position + 1
   @scanner.step(@patterns, byte, (start, owner) => @tail.hide(Span { start, end }, owner))

@@ -3,7 +3,7 @@
 set -eu
 
 mkfifo input output
-"$PROGRAM" <(echo A=hunter2) < input > output 2> counts &
+"$PROGRAM" <(echo A=hunter2) --counts counts < input > output &
 masker=$!
 exec 3> input 4< output
 
@@ -20,3 +20,4 @@ exchange ', hunt' ', '
 exec 3>&-
 [ "$(cat <&4)" = hunt ]
 wait "$masker"
+[ "$(cat counts)" = "A 1" ]
