@@ -21,10 +21,10 @@ Options is cli.Cli { secrets as "SECRETS" }
 // The ways that a run can fail. Each one holds the message for the user.
 type Failure = bad_input(Text) | write_failed(Text)
 
-fn read_secrets(file: cli.File) -> List<Secret> {
-  contents = io.reader(file.path()).read_all() catch e { fail Failure.bad_input("{e}") }
+fn read_secrets(file: Path) -> List<Secret> {
+  contents = io.reader(file).read_all() catch e { fail Failure.bad_input("{e}") }
   secrets.parse(contents) catch e {
-    fail Failure.bad_input("{file}, line {e.line_number}: {e.problem.message}")
+    fail Failure.bad_input("line {e.line_number} of the secrets: {e.problem.message}")
   }
 }
 
@@ -87,7 +87,7 @@ fn refuse_to_overwrite_secrets(options: Options) {
 
 fn run(options: Options) {
   refuse_to_overwrite_secrets(options)
-  listed = read_secrets(options.secrets)
+  listed = read_secrets(options.secrets.path())
   if listed.is_empty() {
     io.print_error("logmask: no secrets are listed, so nothing is masked")
   }

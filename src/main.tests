@@ -80,7 +80,7 @@ test "without a good list, none of the log is written, and the message shows no 
   with_secrets("A=b\nhunter2\n", () => {
     expect run_command("secrets", input: "hunter2") == CommandResult {
       exit_code: 2,
-      stderr: "logmask: secrets, line 2: expected NAME=VALUE or NAME:base64=VALUE\n",
+      stderr: "logmask: line 2 of the secrets: expected NAME=VALUE or NAME:base64=VALUE\n",
     }
 
     expect run_command("x", input: "hunter2")
