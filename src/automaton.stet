@@ -89,8 +89,8 @@ pub fn Automaton.next(self, from: State, byte: u8) -> State {
   var state = from
   while state != root {
     node = @nodes[state]
-    for child in node.first_child..node.end_child {
-      if @labels[child] == byte { return child }
+    if @labels[node.first_child..node.end_child].find(byte) is some(index) {
+      return node.first_child + u32(index)
     }
 
     state = node.fallback

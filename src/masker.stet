@@ -1,5 +1,6 @@
 // Masks patterns in a stream that arrives in chunks.
 import ./automaton { Automaton, Pattern }
+import ./prefilter { Prefilter }
 import ./scanner { Scanner }
 import ./spans { Span }
 import ./tail { Tail }
@@ -9,24 +10,33 @@ import ./tail { Tail }
 const base_tail = 64 * 1024
 const tail_per_pattern_byte = 64
 
-pub type Masker { patterns: Automaton, scanner: Scanner, tail: Tail, max_tail: Int }
+pub type Masker {
+  patterns: Automaton,
+  prefilter: Prefilter,
+  scanner: Scanner,
+  tail: Tail,
+  max_tail: Int,
+  flags: List<u8> = [],  // scratch space for the prefilter
+}
 
 pub fn Masker.new(take patterns: List<Pattern>, owner_count: Size, mask: [u8]) -> Masker {
   require patterns.all(pattern => pattern.owner < owner_count)
 
+  filter = Prefilter.new(patterns)
   compiled = Automaton.new(patterns)
   Masker {
     scanner: Scanner.new(compiled),
     tail: Tail.new(mask, owner_count),
     max_tail: base_tail + tail_per_pattern_byte * compiled.longest,
     patterns: compiled,
+    prefilter: filter,
   }
 }
 
 // Takes the next chunk, and adds to `out` all that no later byte could change.
 pub fn Masker.feed(edit self, chunk: [u8], edit out: List<u8>) {
   @tail.append(chunk)
-  for byte in chunk { @step(byte) }
+  @scan(chunk)
   @tail.release(@scanner.undecided_from(@patterns), edit out)
 }
 
@@ -40,7 +50,32 @@ pub fn Masker.finish(take self, edit out: List<u8>) -> List<Int> {
 // Whether a text that has no noise contains a pattern. The text is no part of the stream.
 pub fn Masker.has_pattern_in(self, text: [u8]) -> Bool { @patterns.occurs_in(text) }
 
-fn Masker.step(edit self, byte: u8) {
+// Runs the scanner from each flagged position, until no partial match begins at one any more.
+fn Masker.scan(edit self, chunk: [u8]) {
+  @flags.grow_to(chunk.size, 0)
+  @prefilter.flag(chunk, edit @flags[..chunk.size])
+
+  // These count from the chunk's start. What an earlier chunk left undecided is taken as flagged.
+  base = @scanner.position
+  var at = 0, undecided = @scanner.undecided_from(@patterns) - base, flagged = -1
+  while at < chunk.size {
+    if flagged < undecided {
+      flagged = undecided + @flags[undecided..chunk.size].find_or_end(1)
+    }
+
+    if flagged > at {
+      @scanner.restart_at(base + flagged)
+      at = flagged
+      undecided = flagged
+    } else {
+      undecided = @step(chunk[at]) - base
+      at += 1
+    }
+  }
+}
+
+// Scans one byte, and returns where the undecided text now starts.
+fn Masker.step(edit self, byte: u8) -> Int {
   end = @scanner.position + 1
   @scanner.step(@patterns, byte, (start, owner) => @tail.hide(Span { start, end }, owner))
 
@@ -49,4 +84,5 @@ fn Masker.step(edit self, byte: u8) {
   // it.
   start = @scanner.undecided_from(@patterns)
   if end - start > @max_tail { @tail.hide_uncounted(Span { start, end }) }
+  start
 }

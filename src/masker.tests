@@ -121,3 +121,20 @@ test "innocent text is unchanged up to the bound, and masked beyond it" {
   expect run("secret", "sec{blank_lines}|ond") == ("|sec{blank_lines}ond|", [0, 0])
   expect run("secret", "sec{blank_lines}\n|ond") == ("***|ond|", [0, 0])
 }
+
+// The model is too slow for a text that fills many of the prefilter's blocks.
+test "skipping ahead gives the same result as scanning every byte" (seed: u32) {
+  var rng = random.new(seed)
+  patterns = random_patterns(edit rng)
+  text = random_text(edit rng, patterns, 3000)
+
+  var plain = masker_for(patterns), expected = List<u8>()
+  plain.tail.append(text)
+  for byte in text { _ = plain.step(byte) }
+
+  var fast = masker_for(patterns), out = List<u8>()
+  for chunk in text.chunks(1 + rng.below(1000)) { fast.feed(chunk, edit out) }
+
+  expect fast.finish(edit out) == plain.finish(edit expected)
+  expect out == expected
+}

@@ -65,6 +65,18 @@ pub fn Scanner.step(edit self, patterns: Automaton, byte: u8, found: fn(Int, u32
   if @tracks.size > 1 and @code_size == 0 { @drop_spent_tracks(patterns) }
 }
 
+// Skips ahead, given that no match that's yet to end starts before this position. It may be inside
+// a color code, since a match doesn't depend on the text before it.
+pub fn Scanner.restart_at(edit self, position: Int) {
+  require position >= @position
+
+  @position = position
+  @phase = :outside
+  @code_size = 0
+  @tracks.truncate(1)
+  @tracks[0].state = root
+}
+
 // The earliest position at which a match that's yet to end could start.
 pub fn Scanner.undecided_from(self, patterns: Automaton) -> Int {
   var earliest = @position
