@@ -1,5 +1,8 @@
 // These tests run the real main on a simulated machine.
+import codec
+import random
 import server/scenarios { CommandResult, becomes_true, read_file, run_command, start_command }
+import ./model
 
 // Runs a test's commands on a machine whose file "secrets" has this text.
 fn with_secrets(listed: Str, scene: fn()) {
@@ -104,4 +107,41 @@ test "a reader that goes away ends the tool with 3" with scenarios {
     process.type_text("done.\n")
     expect process.wait_for_exit(1s) == 3
   })
+}
+
+// This looks only at the output, and not at where the masks should go.
+test "no secret can be read from the output, even with the help of the masks" (seed: u32)
+    with scenarios {
+  var rng = random.new(seed)
+  values = List.filled_by(3, _ => List.filled_by(2 + rng.below(4), _ => "am1*#\"&["[rng.below(8)]))
+  shown = values.flat_map(value => forms.of(value))
+  interruptions: List<[u8]> = ["\n", "\r\n", "\u{1b}[1m", "\u{1b}[", values[0], values[1]]
+
+  var log = List<u8>()
+  while log.size < 200 {
+    for byte in if rng.below(2) == 0 {
+      values[rng.below(3)]
+    } else {
+      shown[rng.below(shown.size)]
+    } {
+      if rng.below(4) == 0 { log.extend(interruptions[rng.below(interruptions.size)]) }
+      if rng.below(10) > 0 { log.push(byte) }
+    }
+  }
+
+  with_secrets(List.filled_by(3, i => "S{i}:base64={codec.base64(values[i])}").join("\n"), () => {
+    result = run_command("secrets", input: log)
+    expect result.exit_code == 0
+    for text in [copy result.stdout.bytes, model.visible(result.stdout)] {
+      expect not shown.any(form => text.contains(form))
+    }
+  })
+}
+
+test "if a read fails, the tail isn't released" with Stdout = system.FakeStdout.new() {
+  Stdin.read.answer_next(:ok(copy "a hunter".bytes))
+  Stdin.read.answer_next(:failed(:denied))
+  masker = Masker.new([Pattern { bytes: copy "hunter2".bytes, owner: 0 }], 1, "***")
+  expect mask_log(masker) fails Failure.bad_input(_)
+  expect Stdout.write_unbuffered.calls.map(call => call.args.data) == [copy "a ".bytes]
 }
