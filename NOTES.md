@@ -4,6 +4,7 @@
 - **Which escapings and which encoding?** SPEC.md names none. The escapings here are modeled on those that build tools print, and the six-bit encoding is base64.
 - **What if color codes or line breaks interrupt a possible match without end?** The tail can't be both kept and bounded, and releasing it could show most of a secret. So at the bound it's masked, though it may be innocent.
 - **Is a wrap more than a line break?** Here it's only CR and LF. A wrap that adds an indent or a prefix, or that drops a space, isn't stepped over.
+- **Should a color code inside a match survive?** Here the mask replaces everything from the match's first byte to its last, since a code that's put back could itself spell part of a secret. So if a reset falls inside a match, the color stays on until the next one.
 
 ## Rules that must always hold
 1. No listed form of a secret reaches the output, even if color codes or line wraps interrupt it.
@@ -12,3 +13,19 @@
 4. Text that can no longer be part of a match is released at once, unchanged.
 5. The tail that's held back is bounded, whatever the log contains.
 6. The counts and the error messages never show a secret.
+
+## Other rules that a user would notice
+- Matches that only touch get a mask each.
+- A mask counts once for each secret that it hides. One that's written because the tail reached its bound counts only if the match is then completed.
+- The mask is `***`, unless that could be part of a form, as when a secret starts or ends with `*`. Then it's the first of `###`, `~~~`, `███` and `¤¤¤` that couldn't. If they all could, the list is refused.
+- A match may begin or end inside a color code, and then that part of the code is masked.
+- A line that ends with the start of a form is held from there, with its line break, until more text comes. No timer releases it.
+- At the end of the input, a partial match is released unchanged. After a failed read or a signal it's dropped, and no counts are written.
+- A secret's own line breaks and color codes needn't appear in the log for it to match.
+- Forms aren't stacked, so a secret that's escaped twice, or escaped and then encoded, isn't found.
+- In longer base64 data, the digit at each end that the secret shares with its neighbor may stay. It has at most four of the secret's bits.
+- A value that's listed with spaces or quotes around it is masked both with and without them.
+- A value that's empty or all noise is refused, and so is one of only `=` signs, whose line is probably a bare token. There's no minimum size, so a very short secret masks much innocent text.
+- An empty list masks nothing, and gets a warning.
+- In the counts, a name that contains a form of any secret is replaced by the mask.
+- `--counts` may not name the list of secrets.
