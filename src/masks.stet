@@ -25,8 +25,6 @@ fn can_overlap(mask: [u8], form: [u8]) -> Bool {
   }
 
   for shift in 1 - mask.size..form.size {
-    invariant every earlier in 1 - mask.size..shift { not agrees(mask, form, earlier) }
-
     if agrees(mask, form, shift) { return true }
   }
 

@@ -37,11 +37,7 @@ pub fn Spans.cover(edit self, found: Span) -> Span {
     or any span in old @list { span.start == result.start and span.end > found.start }
 
   var kept = @list.size
-  while kept > 0 and @list[kept - 1].end > found.start {
-    invariant every i in kept..@list.size { @list[i].end > found.start }
-
-    kept -= 1
-  }
+  while kept > 0 and @list[kept - 1].end > found.start { kept -= 1 }
 
   start = if kept < @list.size { min(@list[kept].start, found.start) } else { found.start }
   merged = Span { start, end: found.end }
