@@ -3,24 +3,51 @@
 // A mask mustn't complete a secret itself. If one is pass*, then *** after an innocent "pass"
 // would.
 import ./automaton { Pattern }
+import ./noise { Phase }
 
-// In order of preference. None has a byte that could be part of a color code or a line break.
+// In order of preference.
 const candidates: List<Text> = ["***", "###", "~~~", "███", "¤¤¤"]
 
 // Returns the first mask that can't be any part of a match, whatever text surrounds it.
 pub fn choose(patterns: [Pattern]) -> Text? {
+  claim if result is some(mask) { is_safe(mask, patterns) and is_never_noise(mask) }
+
+  // It passes over a candidate only if that's unsafe, and gives up only if they all are.
+  claim (result is none) == every mask in candidates { not is_safe(mask, patterns) }
   claim if result is some(mask) {
-    every pattern in patterns { not can_overlap(mask, pattern.bytes) }
+    any i in 0..candidates.size {
+      candidates[i] == mask and every earlier in 0..i { not is_safe(candidates[earlier], patterns) }
+    }
   }
 
+  // Ordinary secrets get the ordinary mask.
+  claim if every pattern in patterns { not pattern.bytes.has('*') } { result == "***" }
+
   candidates.first_where(mask => not patterns.any(pattern => can_overlap(mask, pattern.bytes)))
+}
+
+spec fn is_safe(mask: Str, patterns: [Pattern]) -> Bool {
+  every pattern in patterns { not can_overlap(mask, pattern.bytes) }
+}
+
+// Otherwise a match could step over the mask, and join the texts on its two sides.
+spec fn is_never_noise(mask: [u8]) -> Bool {
+  mask.size > 0 and every byte in mask {
+    not noise.is_line_break(byte)
+      and every phase: Phase { noise.phase_after(phase, byte) is :outside }
+  }
 }
 
 fn can_overlap(mask: [u8], form: [u8]) -> Bool {
   // Unless this is true, no text has a copy of the form that shares a byte with a copy of the mask.
   claim every text: [u8], mask_at: Int, form_at: Int {
-    if not result and is_at(text, mask, mask_at) and is_at(text, form, form_at) {
-      mask_at + mask.size <= form_at or form_at + form.size <= mask_at
+    if not result { not overlap_in(text, mask, mask_at, form, form_at) }
+  }
+
+  // If it's true, there is such a text.
+  claim if result {
+    any shift in 1 - mask.size..form.size {
+      overlap_in(overlaid(mask, form, shift), mask, max(shift, 0), form, max(-shift, 0))
     }
   }
 
@@ -36,6 +63,18 @@ fn agrees(mask: [u8], form: [u8], shift: Int) -> Bool {
   every i in max(shift, 0)..min(shift + mask.size, form.size) { form[i] == mask[i - shift] }
 }
 
+spec fn overlap_in(text: [u8], mask: [u8], mask_at: Int, form: [u8], form_at: Int) -> Bool {
+  is_at(text, mask, mask_at)
+    and is_at(text, form, form_at)
+    and form_at < mask_at + mask.size
+    and mask_at < form_at + form.size
+}
+
 spec fn is_at(text: [u8], part: [u8], at: Int) -> Bool {
   0 <= at and at + part.size <= text.size and text[at..at + part.size] == part
+}
+
+// The form, with the mask written over it from `shift` bytes in.
+spec fn overlaid(mask: [u8], form: [u8], shift: Int) -> [u8] {
+  form[..shift.clamp(0, form.size)] + mask + form[(shift + mask.size).clamp(0, form.size)..]
 }

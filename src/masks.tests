@@ -8,5 +8,7 @@ test chosen_for {
   "*pass"        => "###"
   "a***b"        => "###"
   "* #a"         => "~~~"
+  "* # ~"        => "███"
+  "* # ~ █"      => "¤¤¤"
   "* # ~ █ ¤"    => none
 }
