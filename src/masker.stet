@@ -83,6 +83,6 @@ fn Masker.step(edit self, byte: u8) -> Int {
   // it's masked instead. The scanner carries on, and if the match is completed, the mask grows over
   // it.
   start = @scanner.undecided_from(@patterns)
-  if end - start > @max_tail { @tail.hide_uncounted(Span { start, end }) }
+  if end - start > @max_tail { _ = @tail.hide_uncounted(Span { start, end }) }
   start
 }

@@ -1,4 +1,5 @@
 // The end of the stream that hasn't been written yet, and the matches that are known in it.
+import ./masking { is_hidden, is_joined, masked }
 import ./spans { Span, Spans }
 
 // A match that's waiting to be counted. Until its mask is written, a later match may still merge
@@ -12,23 +13,57 @@ type Tally {
 }
 
 pub type Tail {
-  mask: List<u8>,
-  pub readonly start: Int = 0,  // all that's before this position is written or masked
+  pub readonly mask: List<u8>,
+  pub readonly decided: Int = 0,  // no later match starts before this position
+  pub readonly start: Int = 0,    // all that's before this position is written or masked
   pub readonly held: List<u8> = [],
   spans: Spans = Spans.new(),
   hits: Deque<Hit> = Deque(),
   tallies: List<Tally>,
+
+  // All that has come in, every stretch that it was told to hide, and all that has gone out.
+  pub readonly stream: ProofOnly<List<u8>> = proof_only([]),
+  pub readonly hidden: ProofOnly<List<Span>> = proof_only([]),
+  pub readonly written: ProofOnly<List<u8>> = proof_only([]),
 }
+  // What has gone out is the start of the masked stream, and the rest is held.
+  claim 0 <= @decided <= @start <= @stream.size
+  claim @written == masked(@stream, @hidden, @mask, @start) and @held == @stream[@start..]
+
+  // Where the text isn't decided, the spans stand for all that's hidden.
+  claim every at in @decided..=@stream.size {
+    is_hidden(@hidden, at) == is_hidden(@spans.list, at)
+      and is_joined(@hidden, at) == is_joined(@spans.list, at)
+  }
+  claim every span in @hidden { span.end <= @stream.size }
+  claim every span in @spans.list { @decided < span.end <= @stream.size }
+
+  // Only a mask is written ahead of the decided text.
+  claim @start == @decided
+    or @spans.list.size > 0 and @spans.list[0].start <= @decided and @start <= @spans.list[0].end
 
 pub fn Tail.new(mask: [u8], owner_count: Size) -> Tail {
+  claim result.mask == mask and result.stream == [] and result.hidden == [] and result.written == []
+
   Tail { mask, tallies: List.filled(owner_count, Tally {}) }
 }
 
-pub fn Tail.append(edit self, chunk: [u8]) { @held.extend(chunk) }
+// The position after the last byte that has come in.
+pub fn Tail.end(self) -> Int { @start + @held.size }
+
+pub fn Tail.append(edit self, chunk: [u8]) {
+  claim @stream == old @stream + chunk
+
+  proof masking.same_output(@stream, @hidden, @stream + chunk, @hidden, @mask, @start)
+  @held.extend(chunk)
+  @stream = proof_only(@stream + chunk)
+}
 
 // Masks a match. Matches have to come in the order of their ends.
 pub fn Tail.hide(edit self, found: Span, owner: u32) {
-  merged = @spans.cover(found)
+  claim @hidden == old @hidden + [found]
+
+  merged = @hide_uncounted(found)
   edit tally = @tallies[owner]
   if tally.last_hit_end <= merged.start {
     tally.last_hit_end = found.end
@@ -36,27 +71,53 @@ pub fn Tail.hide(edit self, found: Span, owner: u32) {
   }
 }
 
-// Masks a stretch that isn't known to be a match.
-pub fn Tail.hide_uncounted(edit self, span: Span) { _ = @spans.cover(span) }
+// Masks a stretch that needn't be a match, and returns the span of the mask that now covers it.
+pub fn Tail.hide_uncounted(edit self, span: Span) -> Span {
+  require @decided <= span.start and span.end <= @end()
+  claim @hidden == old @hidden + [span]
+
+  proof masking.same_output(@stream, @hidden, @stream, @hidden + [span], @mask, @start)
+  @hidden = proof_only(@hidden + [span])
+  @spans.cover(span)
+}
 
 // Writes all that it can, given that no later match will start before `undecided_from`.
 //
 // A mask is written as soon as its start is certain. Its span is kept while it can still grow, and
 // the bytes that it grows over are just dropped.
 pub fn Tail.release(edit self, undecided_from: Int, edit out: List<u8>) {
+  require @decided <= undecided_from <= @end()
+  claim @decided == undecided_from
+  claim (old @written).is_prefix_of(@written) and out == old out + @written[(old @written).size..]
+
   var done = @start
-  for span in @spans.list {
-    if span.start > undecided_from { break }
-    if span.start >= done {
-      out.extend(@held[done - @start..span.start - @start])
-      out.extend(@mask)
+  for i, span in @spans.list {
+    invariant @start <= done <= @stream.size
+    invariant if i == 0 {
+      done == @start
+    } else {
+      done == @spans.list[i - 1].end and @spans.list[i - 1].start <= undecided_from
     }
 
+    invariant (old out).is_prefix_of(out)
+    invariant @written + out[(old out).size..] == masked(@stream, @hidden, @mask, done)
+
+    if span.start > undecided_from { break }
+    if span.start >= done {
+      proof masking.plain_run(@stream, @hidden, @mask, done, span.start)
+      out.extend(@held[done - @start..span.start - @start])
+      out.extend(@mask)
+      prove is_hidden(@hidden, span.start) and not is_joined(@hidden, span.start)
+      prove @written + out[(old out).size..] == masked(@stream, @hidden, @mask, span.start + 1)
+    }
+
+    proof masking.joined_run(@stream, @hidden, @mask, max(done, span.start + 1), span.end)
     count_hits(span, edit @hits, edit @tallies)
     done = span.end
   }
 
   if done < undecided_from {
+    proof masking.plain_run(@stream, @hidden, @mask, done, undecided_from)
     out.extend(@held[done - @start..undecided_from - @start])
     done = undecided_from
   }
@@ -64,6 +125,8 @@ pub fn Tail.release(edit self, undecided_from: Int, edit out: List<u8>) {
   @spans.forget_before(undecided_from)
   @held.remove_range(0, done - @start)
   @start = done
+  @decided = undecided_from
+  @written = proof_only(@written + out[(old out).size..])
 }
 
 // For each owner, how many of the masks that were written hide one of its patterns.

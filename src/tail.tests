@@ -1,0 +1,16 @@
+fn tail_with(text: Str) -> Tail {
+  var tail = Tail.new("*", 1)
+  tail.append(text)
+  tail
+}
+
+test "a mask goes out as soon as its start is certain, and can still grow" {
+  var tail = tail_with("abcdefgh"), out = List<u8>()
+  tail.hide(Span { start: 1, end: 4 }, 0)
+  tail.release(1, edit out)
+  expect out == "a*".bytes and tail.held == "efgh".bytes
+
+  tail.hide(Span { start: 3, end: 6 }, 0)
+  tail.release(8, edit out)
+  expect out == "a*gh".bytes and tail.counts() == [1]
+}
