@@ -32,6 +32,9 @@ pub type Automaton {
 }
 
 pub fn Automaton.new(take patterns: List<Pattern>) -> Automaton {
+  claim every pattern in old patterns { pattern.bytes.size <= result.longest }
+  claim result.longest == 0 or any pattern in old patterns { pattern.bytes.size == result.longest }
+
   patterns.sort_by(pattern => pattern.bytes[..])
   var automaton = Automaton {
     nodes: [Node { depth: 0 }],

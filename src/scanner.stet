@@ -35,6 +35,8 @@ pub fn Scanner.new(patterns: Automaton) -> Scanner {
 
 // Takes the next byte, and calls `found` with the start and the owner of each match that it ends.
 pub fn Scanner.step(edit self, patterns: Automaton, byte: u8, found: fn(Int, u32)) {
+  claim @position == old @position + 1
+
   @phase = noise.phase_after(@phase, byte)
   if @phase is :outside | :opened { @abandon_code() }
   @position += 1

@@ -88,7 +88,10 @@ pub fn Tail.hide_uncounted(edit self, span: Span) -> Span {
 pub fn Tail.release(edit self, undecided_from: Int, edit out: List<u8>) {
   require @decided <= undecided_from <= @end()
   claim @decided == undecided_from
-  claim (old @written).is_prefix_of(@written) and out == old out + @written[(old @written).size..]
+  claim @has_added(old @written, old out, out)
+  claim every end: Int {
+    if (old self).would_release(undecided_from, end) { end <= @start }
+  }
 
   var done = @start
   for i, span in @spans.list {
@@ -127,6 +130,27 @@ pub fn Tail.release(edit self, undecided_from: Int, edit out: List<u8>) {
   @start = done
   @decided = undecided_from
   @written = proof_only(@written + out[(old out).size..])
+}
+
+// Whether `out` has gained just what has been written since.
+pub spec fn Tail.has_added(self, was_written: [u8], was_out: [u8], out: [u8]) -> Bool {
+  was_written.is_prefix_of(@written) and out == was_out + @written[was_written.size..]
+}
+
+// Whether a release would be sure to leave nothing held before `end`.
+pub spec fn Tail.would_release(self, undecided_from: Int, end: Int) -> Bool {
+  end <= max(@start, undecided_from)
+    or any span in @hidden { span.start <= undecided_from and end <= span.end }
+}
+
+// Whether no text has come in or gone out since, and all that was hidden still is.
+pub spec fn Tail.has_only_hidden_more(self, was: Tail) -> Bool {
+  was.hidden.is_prefix_of(@hidden)
+    and @stream == was.stream
+    and @written == was.written
+    and @mask == was.mask
+    and @decided == was.decided
+    and @start == was.start
 }
 
 // For each owner, how many of the masks that were written hide one of its patterns.
