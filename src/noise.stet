@@ -18,6 +18,10 @@ pub table phase_after(phase: Phase, byte: u8) -> Phase {
 
 pub fn is_line_break(byte: u8) -> Bool { byte is '\n' | '\r' }
 
+pub spec fn can_begin_with(byte: u8) -> Bool {
+  is_line_break(byte) or phase_after(:outside, byte) is not :outside
+}
+
 // Returns the text without its noise. A color code that's never finished is ordinary text.
 pub fn strip(text: [u8]) -> List<u8> {
   var kept = List<u8>(), phase = Phase.outside, code_start = 0
