@@ -1,3 +1,5 @@
+import ./model_forms
+
 fn escaped(escaping: Escaping, secret: Str) -> Text { escape(escaping, secret).into_text_lossy() }
 
 test escaped {
@@ -18,4 +20,23 @@ test "forms are distinct, and none is empty" (secret: List<u8>) {
 test "a secret's line breaks are stripped only after it's escaped" {
   forms = of("a\nb")
   for form in ["ab", `a\nb`, "a%0Ab"] { expect forms.has(copy form.bytes) }
+}
+
+fn has_the_listed_forms(secret: [u8]) -> Bool {
+  Set.of(of(secret)) == Set.of(model_forms.of(secret))
+}
+
+test "every byte gets the listed forms, wherever it lies in a group of three" {
+  for byte in 0..256 {
+    for lead in ["", "a", "ab"] { expect has_the_listed_forms(concat([lead, [u8(byte)]])) }
+  }
+}
+
+// The first kind of secret is full of repeated quotes, and of whole and broken color codes.
+test "any secret gets the listed forms and no others" (picks: List<u8>) {
+  special = "''\"\\&<%\n\r\u{1b}\u{1b}[[(B1m".bytes
+  if not picks.is_empty() {
+    expect has_the_listed_forms(picks.map(pick => special[pick % special.size]))
+    expect has_the_listed_forms(picks)
+  }
 }

@@ -3,6 +3,7 @@ import codec
 import random
 import server/scenarios { CommandResult, becomes_true, read_file, run_command, start_command }
 import ./model
+import ./model_forms
 
 // Runs a test's commands on a machine whose file "secrets" has this text.
 fn with_secrets(listed: Str, scene: fn()) {
@@ -113,8 +114,10 @@ test "a reader that goes away ends the tool with 3" with scenarios {
 test "no secret can be read from the output, even with the help of the masks" (seed: u32)
     with scenarios {
   var rng = random.new(seed)
-  values = List.filled_by(3, _ => List.filled_by(2 + rng.below(4), _ => "am1*#\"&["[rng.below(8)]))
-  shown = values.flat_map(value => forms.of(value))
+  letters = "am1*#\"&['\\<\t".bytes
+  values =
+    List.filled_by(3, _ => List.filled_by(2 + rng.below(4), _ => letters[rng.below(letters.size)]))
+  shown = values.flat_map(value => model_forms.of(value))
   interruptions: List<[u8]> = ["\n", "\r\n", "\u{1b}[1m", "\u{1b}[", values[0], values[1]]
 
   var log = List<u8>()

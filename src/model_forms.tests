@@ -1,0 +1,75 @@
+// The forms of a secret, written from the table in README.md. This uses none of the program's
+// code, and none of the library encoders that the program calls.
+import ./model
+
+const unreserved = "ABCDEFGHIJKLMNOPQRSTUVWXYZabcdefghijklmnopqrstuvwxyz0123456789-._~"
+
+fn hex(byte: u8, digits: [u8]) -> List<u8> { [digits[byte / 16], digits[byte % 16]] }
+
+// Replaces the listed bytes, and leaves the others to a function.
+fn rewritten(secret: [u8], rules: [(u8, Str)], other: fn(u8) -> List<u8>) -> List<u8> {
+  secret.flat_map(byte => {
+    if rules.first_where(rule => rule.0 == byte) is some(rule) {
+      copy rule.1.bytes
+    } else {
+      other(byte)
+    }
+  })
+}
+
+fn escaped(secret: [u8]) -> List<List<u8>> {
+  backslashes: List<(u8, Str)> = [('\\', `\\`), ('"', `\"`), (10, `\n`), (13, `\r`), (9, `\t`)]
+  entities: List<(u8, Str)> = [
+    ('&', "&amp;"),
+    ('<', "&lt;"),
+    ('>', "&gt;"),
+    ('"', "&quot;"),
+    ('\'', "&#39;"),
+  ]
+
+  [
+    copy secret,
+    rewritten(secret, backslashes, byte => {
+      if byte < 32 { concat([`\u00`, hex(byte, "0123456789abcdef")]) } else { [byte] }
+    }),
+    rewritten(secret, [], byte => {
+      if unreserved.bytes.has(byte) { [byte] } else { concat(["%", hex(byte, "0123456789ABCDEF")]) }
+    }),
+    rewritten(secret, entities, byte => [byte]),
+    rewritten(secret, [('\'', `'\''`)], byte => [byte]),
+    rewritten(secret, [('"', `""`)], byte => [byte]),
+    rewritten(secret, [('\'', "''")], byte => [byte]),
+  ]
+}
+
+// The digits from the first that has none of the earlier bytes' bits: as far as the secret fills
+// them, as far as it reaches if the data ends with it, and with that data's padding.
+fn encoded(secret: [u8], bytes_before: Int, alphabet: [u8]) -> List<List<u8>> {
+  var bits = List.filled(8 * bytes_before, -1)
+  for byte in secret {
+    for place in reverse 0..8 { bits.push((Int(byte) >> place) & 1) }
+  }
+
+  var filled = List<u8>(), reached = List<u8>(), digit_count = 0
+  for group in bits.chunks(6) {
+    digit_count += 1
+    if group.has(-1) { continue }
+    var value = 0
+    for i in 0..6 { value = 2 * value + (group.get(i) else 0) }
+    reached.push(alphabet[value])
+    if group.size == 6 { filled.push(alphabet[value]) }
+  }
+
+  [filled, reached, concat([reached, "=".repeat((4 - digit_count % 4) % 4)])]
+}
+
+pub fn of(secret: [u8]) -> List<List<u8>> {
+  var forms = escaped(secret)
+  for last_digits in ["+/", "-_"] {
+    for bytes_before in 0..3 {
+      forms.append(encoded(secret, bytes_before, concat([unreserved[..62], last_digits])))
+    }
+  }
+
+  forms.map(form => model.visible(form)).filter(form => not form.is_empty())
+}

@@ -1,0 +1,93 @@
+#!/usr/bin/env python3
+"""Checks the built program against other people's encoders, for every form and every byte."""
+import base64
+import csv
+import html
+import io
+import json
+import os
+import re
+import shlex
+import subprocess
+import urllib.parse
+
+NOISE = [b"\n", b"\r\n", b"\x1b[01;31m\x1b[K", b"\x1b(B\x1b[m"]
+
+# Each has one byte to try, at a place that varies, and all the quotes so that its forms differ.
+SECRETS = [b"k%03d" % byte + b"x" * (byte % 5) + bytes([byte]) + b"'\"\\&z" for byte in range(256)]
+SECRETS += [b"all" + bytes(range(256)) + b"z"]
+SECRETS += ["pässwörd-密码".encode(), b"q''\"\"\\\\q", b"\xfb\xef\xbe\xff\xff\xff\xfb\xef\xbe"]
+
+
+def on_text(encode):
+    return lambda secret: encode(secret.decode("latin-1")).encode("latin-1")
+
+
+def backslash(text):
+    # README.md lists \u0008 and \u000c, where JSON also allows \b and \f.
+    spelled_out = {r"\b": r"\u0008", r"\f": r"\u000c"}
+    quoted = json.dumps(text, ensure_ascii=False)[1:-1]
+    return re.sub(r"\\.", lambda escape: spelled_out.get(escape[0], escape[0]), quoted)
+
+
+def shell_quote(text):
+    form = text.replace("'", "'\\''")
+    assert shlex.split(f"'{form}'") == [text]
+    return form
+
+
+def doubled(quote):
+    def encode(text):
+        row = io.StringIO()
+        csv.writer(row, quotechar=quote, quoting=csv.QUOTE_ALL, lineterminator="").writerow([text])
+        return row.getvalue()[1:-1]
+
+    return encode
+
+
+ESCAPINGS = [
+    lambda secret: secret,
+    on_text(backslash),
+    lambda secret: urllib.parse.quote_from_bytes(secret, safe="").encode(),
+    on_text(lambda text: html.escape(text).replace("&#x27;", "&#39;")),
+    on_text(shell_quote),
+    on_text(doubled('"')),
+    on_text(doubled("'")),
+]
+
+
+def cases(secret):
+    """Yields what comes before the mask, what it has to hide, and what comes after it."""
+    for escape in ESCAPINGS:
+        yield b"", escape(secret), b""
+
+    for encode in [base64.b64encode, base64.urlsafe_b64encode]:
+        for lead in [b"", b"u", b"u:", b"us:"]:
+            # A digit is the secret's own if it stays the same when the neighbors' bits are flipped.
+            digits = encode(lead + secret + b"\xff\xff\xff")
+            flipped = encode(bytes(byte ^ 0xFF for byte in lead) + secret + b"\0\0\0")
+            own = [i for i in range(len(digits)) if digits[i] == flipped[i] != ord("=")]
+            first, end = own[0], own[-1] + 1
+            yield digits[:first], digits[first:end], digits[end:]
+
+            for ending in [encode(lead + secret), encode(lead + secret).rstrip(b"=")]:
+                yield ending[:first], ending[first:], b""
+
+
+def interrupted(form):
+    return b"".join(NOISE[i % len(NOISE)] * (i > 0) + bytes([byte]) for i, byte in enumerate(form))
+
+
+for secret in SECRETS:
+    with open("secrets", "wb") as file:
+        file.write(b"S:base64=" + base64.b64encode(secret))
+
+    log, expected = [], []
+    for before, form, after in cases(secret):
+        log += [before + form + after, before + interrupted(form) + after]
+        expected += [before + b"***" + after] * 2
+
+    command = [os.environ["PROGRAM"], "secrets"]
+    result = subprocess.run(command, input=b" | ".join(log), capture_output=True, check=True)
+    assert result.stdout == b" | ".join(expected), (secret, result.stdout)
+    assert result.stderr == b"S %d\n" % len(expected), (secret, result.stderr)
