@@ -67,7 +67,8 @@ fn write_counts(file: Path?, names: [Text], counts: [Int]) {
     io.save_or_print(file, add => {
       for line in lines { add("{line}\n") }
     }) catch e {
-      fail Failure.write_failed("the counts are lost: {e}")
+      // The path is left out, since it could have a secret in it, as /home/admin might.
+      fail Failure.write_failed("the counts are lost: {e.reason}")
     }
   } else {
     for line in lines { io.print_error(line) }
@@ -77,7 +78,7 @@ fn write_counts(file: Path?, names: [Text], counts: [Int]) {
 fn refuse_to_overwrite_secrets(options: Options) {
   counts = options.counts else return
   is_same = io.is_same_file(counts.path(), options.secrets.path()) catch e {
-    fail Failure.bad_input("{e}")
+    fail Failure.bad_input("can't tell whether --counts is the list of secrets: {e.reason}")
   }
 
   if is_same {

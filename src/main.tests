@@ -54,6 +54,15 @@ test "the counts never replace the secrets, and losing them is a failure" with s
   })
 }
 
+test "an error doesn't show the path of the counts, which may have a secret in it" with scenarios {
+  with_secrets("A=admin", () => {
+    expect run_command("secrets --counts admin/c") == CommandResult {
+      exit_code: 3,
+      stderr: "logmask: the counts are lost: no such file or folder\n",
+    }
+  })
+}
+
 test "a mask never completes a secret" with scenarios {
   with_secrets("A=hunter2\nB=pass*", () => { expect masked("passhunter2") == "pass###" })
 }
