@@ -1,6 +1,7 @@
 // These tests run the real main on a simulated machine.
 import codec
 import random
+import unix
 import server/scenarios { CommandResult, becomes_true, read_file, run_command, start_command }
 import ./model
 import ./model_forms
@@ -116,6 +117,20 @@ test "a reader that goes away ends the tool with 3" with scenarios {
     process.close_output()
     process.type_text("done.\n")
     expect process.wait_for_exit(1s) == 3
+  })
+}
+
+test "after a signal, the tail is dropped and no counts are written" with scenarios {
+  signal = each(unix.SignalKind.int, :term, :hup)
+  arguments = each("secrets", "secrets --counts c")
+  with_secrets("A=hunter2", () => {
+    process = start_command(arguments)
+    process.type_text("hunter2, hunter")
+    expect becomes_true(1s, () => process.stdout() == "***, ")
+
+    process.signal(signal)
+    expect process.wait_for_exit(1s) == 128 + signal.number
+    expect process.stdout() == "***, " and process.stderr() == "" and read_file("c") is none
   })
 }
 
