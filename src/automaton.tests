@@ -4,6 +4,15 @@ type Word = List<Letter> where 1 <= it.size <= 5
 
 fn bytes_of(letters: [Letter]) -> List<u8> { letters.map(letter => u8(letter * 127)) }
 
+// Calls `found` with the size and the owner of each pattern that ends here, longest first.
+fn Automaton.each_match(self, state: State, found: fn(Int, u32)) {
+  var matched = @longest_match(state)
+  while matched != root {
+    for owner in @owners_of(matched) { found(@size_of(matched), owner) }
+    matched = @shorter_match(matched)
+  }
+}
+
 test "finds what a plain search finds" (words: List<Word>, letters: List<Letter>) {
   patterns = List.filled_by(words.size, i => Pattern { bytes: bytes_of(words[i]), owner: u32(i) })
   automaton = Automaton.new(patterns)

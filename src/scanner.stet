@@ -16,6 +16,8 @@ type Track {
   visible_at_origin: Int,
 }
 
+pub data Match { start: Int, owner: u32 }
+
 pub type Scanner {
   pub readonly position: Int = 0,  // of the next byte in the stream
   tracks: List<Track>,
@@ -33,8 +35,9 @@ pub fn Scanner.new(patterns: Automaton) -> Scanner {
   }
 }
 
-// Takes the next byte, and calls `found` with the start and the owner of each match that it ends.
-pub fn Scanner.step(edit self, patterns: Automaton, byte: u8, found: fn(Int, u32)) {
+// Takes the next byte, and adds each match that it ends to `found`.
+pub fn Scanner.step(edit self, patterns: Automaton, byte: u8, edit found: List<Match>) {
+  proved require patterns.is_built()
   claim @position == old @position + 1
 
   @phase = noise.phase_after(@phase, byte)
@@ -55,13 +58,13 @@ pub fn Scanner.step(edit self, patterns: Automaton, byte: u8, found: fn(Int, u32
       @within_code = patterns.next(@within_code, byte)
       @code_size += 1
     }
-    :closed => return @close_code(patterns, byte, found)
+    :closed => return @close_code(patterns, byte, edit found)
   }
 
   for i in 0..@tracks.size {
     state = patterns.next(@tracks[i].state, byte)
     @tracks[i].state = state
-    patterns.each_match(state, (size, owner) => found(@start_of(@tracks[i], size), owner))
+    @add_matches(patterns, @tracks[i], edit found)
   }
 
   if @tracks.size > 1 and @code_size == 0 { @drop_spent_tracks(patterns) }
@@ -81,6 +84,8 @@ pub fn Scanner.restart_at(edit self, position: Int) {
 
 // The earliest position at which a match that's yet to end could start.
 pub fn Scanner.undecided_from(self, patterns: Automaton) -> Int {
+  proved require patterns.is_built()
+
   var earliest = @position
   for track in @tracks {
     var depth = patterns.open_depth(track.state)
@@ -92,6 +97,17 @@ pub fn Scanner.undecided_from(self, patterns: Automaton) -> Int {
   }
 
   earliest
+}
+
+fn Scanner.add_matches(self, patterns: Automaton, track: Track, edit found: List<Match>) {
+  proved require patterns.is_built()
+
+  var matched = patterns.longest_match(track.state)
+  while matched != root {
+    start = @start_of(track, patterns.size_of(matched))
+    for owner in patterns.owners_of(matched) { found.push(Match { start, owner }) }
+    matched = patterns.shorter_match(matched)
+  }
 }
 
 // Where the latest `count` bytes that the track has read begin in the stream.
@@ -114,21 +130,26 @@ fn Scanner.abandon_code(edit self) {
   @code_size = 0
 }
 
-fn Scanner.close_code(edit self, patterns: Automaton, last_byte: u8, found: fn(Int, u32)) {
+fn Scanner.close_code(edit self, patterns: Automaton, last_byte: u8, edit found: List<Match>) {
+  proved require patterns.is_built()
+
   for edit track in @tracks { track.state = track.before_code }
   @code_size = 0
 
   state = patterns.next(@within_code, last_byte)
-  patterns.each_match(state, (size, owner) => found(@position - size, owner))
+  begun_inside = Track { state, origin: @position, visible_at_origin: @visible }
+  @add_matches(patterns, begun_inside, edit found)
 
   // An older track in the same state finds the same matches, and they start no later.
   if patterns.open_depth(state) > 0 and @tracks.all(track => track.state != state) {
-    @tracks.push(Track { state, origin: @position, visible_at_origin: @visible })
+    @tracks.push(begun_inside)
   }
 }
 
 // The first track sees every partial match that lies wholly after another's origin.
 fn Scanner.drop_spent_tracks(edit self, patterns: Automaton) {
+  proved require patterns.is_built()
+
   for i in reverse 1..@tracks.size {
     track = @tracks[i]
     if patterns.open_depth(track.state) <= @visible - track.visible_at_origin {

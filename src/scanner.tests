@@ -7,7 +7,9 @@ fn scan(pattern: Str, text: Str) -> Scan {
   patterns = Automaton.new([Pattern { bytes: pattern.bytes.replace("^", "\u{1b}"), owner: 0 }])
   var scanner = Scanner.new(patterns), matches = List<(Int, Int)>()
   for at, byte in text.bytes.replace("^", "\u{1b}") {
-    scanner.step(patterns, byte, (start, _) => matches.push_unique((start, at + 1)))
+    var found = List<Match>()
+    scanner.step(patterns, byte, edit found)
+    for each in found { matches.push_unique((each.start, at + 1)) }
   }
 
   Scan { matches, undecided_from: scanner.undecided_from(patterns) }
