@@ -2,6 +2,7 @@
 //
 // A color code is ESC [, any parameter bytes and a letter. That takes in the ESC [ K that grep and
 // gcc print after each color. ESC ( B counts too, since `tput sgr0` prints it.
+part proofs/noise
 
 // How much of a color code the latest bytes make up.
 pub type Phase = outside | opened | parameters | charset | closed
@@ -22,10 +23,56 @@ pub spec fn can_begin_with(byte: u8) -> Bool {
   is_line_break(byte) or phase_after(:outside, byte) is not :outside
 }
 
-// Returns the text without its noise. A color code that's never finished is ordinary text.
+// What's left of a text without its noise. A color code that isn't finished is ordinary text.
+pub spec data Reading {
+  kept: List<u8> = [],
+  phase: Phase = :outside,
+  code_size: Int = 0,  // how many of the kept bytes are an unfinished code
+  starts_with_noise: Bool = false,
+  ends_with_noise: Bool = false,
+}
+
+pub spec fn reading(text: [u8]) -> Reading {
+  claim 0 <= result.code_size <= result.kept.size <= text.size
+  claim (result.code_size == 0) == (result.phase is :outside) and result.phase is not :closed
+  claim text.size == 0 or result.kept.size > 0 or result.starts_with_noise
+
+  last = text.last() else return Reading {}
+  reading(text[..text.size - 1]).then(last)
+}
+
+pub spec fn Reading.then(self, byte: u8) -> Reading {
+  phase = phase_after(@phase, byte)
+  is_noise = phase is :closed or is_line_break(byte)
+  kept = if phase is :closed { @firm() } else if is_noise { @kept } else { @kept + [byte] }
+  Reading {
+    kept,
+    phase: if phase is :closed { :outside } else { phase },
+    code_size: match phase {
+      :outside | :closed => 0
+      :opened => 1
+      :parameters | :charset => @code_size + 1
+    },
+    starts_with_noise: @starts_with_noise or kept.size == 0,
+    ends_with_noise: is_noise,
+  }
+}
+
+// The part that stays even if the unfinished code is finished.
+pub spec fn Reading.firm(self) -> [u8] { @kept[..(@kept.size - @code_size).clamp(0, @kept.size)] }
+
+// Returns the text without its noise.
 pub fn strip(text: [u8]) -> List<u8> {
+  claim result == reading(text).kept
+
   var kept = List<u8>(), phase = Phase.outside, code_start = 0
-  for byte in text {
+  for at, byte in text {
+    invariant kept == reading(text[..at]).kept
+    invariant reading(text[..at]).phase == if phase is :closed { :outside } else { phase }
+    invariant phase is :outside | :closed or code_start == kept.size - reading(text[..at]).code_size
+
+    proof reads_on(text[..at], byte)
+    prove text[..at] + [byte] == text[..at + 1]
     phase = phase_after(phase, byte)
     if phase is :opened { code_start = kept.size }
     if not is_line_break(byte) { kept.push(byte) }

@@ -1,0 +1,55 @@
+// How the readings of texts fit together.
+part of noise
+
+pub proof fn reads_on(text: [u8], byte: u8) {
+  claim reading(text + [byte]) == reading(text).then(byte)
+
+  prove (text + [byte])[..text.size] == text
+}
+
+// Noise as README.md describes it, without the table of phases.
+spec fn is_noise(text: [u8]) -> Bool {
+  text == ['\n']
+    or text == ['\r']
+    or text == [0x1b, '(', 'B']
+    or text.size >= 3
+      and text[0] == 0x1b
+      and text[1] == '['
+      and (every i in 2..text.size - 1 { '0' <= text[i] <= '?' })
+      and text[text.size - 1] is 'A'..='Z' | 'a'..='z'
+}
+
+// Wherever a line break or a color code is put, it's stepped over.
+pub proof fn is_stepped_over(before: [u8], noise: [u8], after: [u8]) {
+  require is_noise(noise)
+  claim reading(before + noise + after).kept == reading(before).kept + reading(after).kept
+
+  prove every size in 1..noise.size {
+    reading(before + noise[..size]).firm() == reading(before).kept
+      and reading(before + noise[..size]).phase
+        == if size == 1 { :opened } else if noise[1] == '(' { :charset } else { :parameters }
+  } by {
+    reads_on(before + noise[..size - 1], noise[size - 1])
+    prove before + noise[..size - 1] + [noise[size - 1]] == before + noise[..size]
+  }
+
+  reads_on(before + noise[..noise.size - 1], noise[noise.size - 1])
+  prove before + noise[..noise.size - 1] + [noise[noise.size - 1]] == before + noise
+  reads_apart(before + noise, after)
+}
+
+// Outside a code, what follows is read as it would be alone.
+pub proof fn reads_apart(before: [u8], after: [u8]) {
+  require reading(before).phase is :outside
+  claim reading(before + after).kept == reading(before).kept + reading(after).kept
+  claim reading(before + after).phase == reading(after).phase
+  claim reading(before + after).code_size == reading(after).code_size
+  decreases after.size
+
+  if after.last() is some(last) {
+    rest = after[..after.size - 1]
+    reads_apart(before, rest)
+    reads_on(before + rest, last)
+    prove before + rest + [last] == before + after
+  }
+}
