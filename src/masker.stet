@@ -23,7 +23,7 @@ type Search {
   flags: List<u8> = [],     // scratch space for the prefilter
   found: List<Match> = [],  // and for the scanner
 }
-  claim @patterns.is_built()
+  claim @patterns.is_built() and @scanner.follows(@patterns)
 
 pub fn Masker.new(take patterns: List<Pattern>, owner_count: Size, mask: [u8]) -> Masker {
   require patterns.all(pattern => pattern.owner < owner_count)
@@ -90,7 +90,7 @@ fn Search.scan(edit self, chunk: [u8], max_tail: Size, edit tail: Tail) -> Int {
     }
 
     if flagged > at {
-      @scanner.restart_at(base + flagged)
+      @scanner.skip(@patterns, chunk[at..flagged])
       at = flagged
       undecided = flagged
     } else {

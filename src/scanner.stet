@@ -4,8 +4,12 @@
 // A match is any stretch of the stream that equals a pattern once its own noise is stripped. So one
 // may begin or end inside a color code. Otherwise a code that was cut off, as in ESC [ 3
 // mypassword, would swallow the start of a secret and let the rest through.
-import ./automaton { Automaton, State, root }
-import ./noise { Phase }
+part proofs/scanner
+
+import ./automaton { Automaton, Pattern, State, root }
+import ./matching { could_grow, is_match }
+import ./noise { Phase, reading }
+import ./suffixes { Fit, fits, is_suffix, longest_end }
 
 // One reading of the stream. The first track steps over every color code. Each of the others began
 // inside one, and lasts only while a partial match reaches back there.
@@ -14,6 +18,7 @@ type Track {
   before_code: State = root,  // where to go back to if that code is finished
   origin: Int,                // where the code that it began in ends
   visible_at_origin: Int,
+  head: ProofOnly<List<u8>> = proof_only([]),  // what it read of that code
 }
 
 pub data Match { start: Int, owner: u32 }
@@ -26,9 +31,36 @@ pub type Scanner {
   within_code: State = root,     // has seen only what follows that code's ESC
   visible: Int = 0,              // how many bytes are known not to be noise
   visible_positions: List<Int>,  // a ring, with the positions of the latest of those
+
+  // The stream so far, and where the latest skip ended.
+  pub readonly text: ProofOnly<List<u8>> = proof_only([]),
+  pub readonly resumed_at: ProofOnly<Int> = proof_only(0),
+
+  // The visible bytes and then the unfinished code, and the position of each.
+  seen: ProofOnly<List<u8>> = proof_only([]),
+  positions: ProofOnly<List<Int>> = proof_only([]),
 }
 
+// Whether it's up to date with its text, as it is between any two calls from outside.
+pub spec fn Scanner.follows(self, patterns: Automaton) -> Bool {
+  opaque
+  patterns.is_built()
+    and @has_positions(patterns)
+    and @has_phase(patterns)
+    and @has_tracks(patterns)
+}
+
+// The text from this position on.
+pub spec fn Scanner.since(self, start: Int) -> [u8] { @text[start.clamp(0, @text.size)..] }
+
 pub fn Scanner.new(patterns: Automaton) -> Scanner {
+  proved require patterns.is_built()
+  claim result.follows(patterns)
+    and result.text == []
+    and result.resumed_at == 0
+    and result.position == 0
+
+  proof automaton.root_is_empty(patterns)
   Scanner {
     tracks: [Track { state: root, origin: 0, visible_at_origin: 0 }],
     visible_positions: List.filled(1 << u64(patterns.longest).bit_width(), 0),
@@ -37,81 +69,231 @@ pub fn Scanner.new(patterns: Automaton) -> Scanner {
 
 // Takes the next byte, and adds each match that it ends to `found`.
 pub fn Scanner.step(edit self, patterns: Automaton, byte: u8, edit found: List<Match>) {
-  proved require patterns.is_built()
-  claim @position == old @position + 1
+  proved require @follows(patterns)
+  claim @follows(patterns)
+  claim @text == old @text + [byte]
+    and @position == old @position + 1
+    and @resumed_at == old @resumed_at
+  claim @has_added_matches(patterns, old found, found)
+  claim @has_found_all(patterns, found)
+
+  if noise.phase_after(@phase, byte) is :closed { return @close_code(patterns, byte, edit found) }
+  @advance(patterns, byte)
+  if noise.is_line_break(byte) { return }
+
+  for i, track in @tracks {
+    invariant @has_added_matches(patterns, old found, found)
+    invariant every j in 0..i { @has_reported(patterns, @tracks[j], found) }
+
+    proof all_end_visibly(patterns, self, track)
+    @add_matches(patterns, track, edit found)
+  }
+
+  prove @has_found_all(patterns, found)
+  if @tracks.size > 1 and @code_size == 0 { @drop_spent_tracks(patterns) }
+}
+
+// Whether the list has only grown, and only by real matches that end here.
+pub spec fn Scanner.has_added_matches(
+  self,
+  patterns: Automaton,
+  was: [Match],
+  found: [Match],
+) -> Bool {
+  was.is_prefix_of(found) and every i in was.size..found.size {
+    @resumed_at <= found[i].start < @position
+      and is_match(patterns.patterns, @since(found[i].start))
+  }
+}
+
+// Whether each match that ends here is in the list, or lies within one that is.
+pub spec fn Scanner.has_found_all(self, patterns: Automaton, found: [Match]) -> Bool {
+  every start in @resumed_at..@position {
+    not is_match(patterns.patterns, @since(start)) or has_match_by(found, start)
+  }
+}
+
+// Whether one of the matches starts here or earlier.
+pub spec fn has_match_by(found: [Match], start: Int) -> Bool {
+  any each in found { each.start <= start }
+}
+
+// Takes a byte that doesn't finish a color code.
+fn Scanner.advance(edit self, patterns: Automaton, byte: u8) {
+  proved require @follows(patterns) and noise.phase_after(@phase, byte) is not :closed
+  claim @is_next(old self, byte) and @has_positions(patterns) and @has_phase(patterns)
+  claim @has_tracks_before(patterns, @position) and @is_caught(@position)
+  claim noise.is_line_break(byte) == reading(@since(@position - 1)).ends_with_noise
+    and @all_end_alike()
 
   @phase = noise.phase_after(@phase, byte)
   if @phase is :outside | :opened { @abandon_code() }
   @position += 1
-
-  match @phase {
-    :outside => {
-      if noise.is_line_break(byte) { return }
+  @text = proof_only(@text + [byte])
+  if not noise.is_line_break(byte) {
+    @seen = proof_only(@seen + [byte])
+    @positions = proof_only(@positions + [@position - 1])
+    if @phase is :outside {
       @add_visible(@position - 1)
-    }
-    :opened => {
-      for edit track in @tracks { track.before_code = track.state }
-      @within_code = root
-      @code_size = 1
-    }
-    :parameters | :charset => {
-      @within_code = patterns.next(@within_code, byte)
+    } else {
+      @within_code = if @phase is :opened { root } else { patterns.next(@within_code, byte) }
       @code_size += 1
     }
-    :closed => return @close_code(patterns, byte, edit found)
+
+    for i in 0..@tracks.size {
+      invariant @tracks.size == (old @tracks).size
+      invariant every j in 0..i {
+        has_moved(patterns, (old @tracks)[j], @tracks[j], @phase, byte)
+      }
+
+      invariant every j in i..@tracks.size { identical(@tracks[j], (old @tracks)[j]) }
+
+      edit track = @tracks[i]
+      if @phase is :opened { track.before_code = track.state }
+      track.state = patterns.next(track.state, byte)
+    }
   }
 
-  for i in 0..@tracks.size {
-    state = patterns.next(@tracks[i].state, byte)
-    @tracks[i].state = state
-    @add_matches(patterns, @tracks[i], edit found)
-  }
-
-  if @tracks.size > 1 and @code_size == 0 { @drop_spent_tracks(patterns) }
+  proof automaton.root_is_empty(patterns)
+  proof advances(patterns, old self, self, byte)
 }
 
-// Skips ahead, given that no match that's yet to end starts before this position. It may be inside
-// a color code, since a match doesn't depend on the text before it.
-pub fn Scanner.restart_at(edit self, position: Int) {
-  require position >= @position
+fn Scanner.add_visible(edit self, position: Int) {
+  proved require is_ring(@visible_positions, @positions, @visible)
+    and @positions.get(@visible) == position
+  claim is_ring(@visible_positions, @positions, @visible) and @visible == old @visible + 1
 
-  @position = position
+  proof ring_keeps_latest(@visible_positions, @positions, @visible)
+  @visible_positions[@visible & (@visible_positions.size - 1)] = position
+  @visible += 1
+}
+
+// What looked like the start of a code has turned out to be ordinary text.
+fn Scanner.abandon_code(edit self) {
+  proved require is_ring(@visible_positions, @positions, @visible)
+    and @code_size >= 0
+    and @positions.size == @visible + @code_size
+  proved require every i in @visible..@positions.size {
+    @positions[i] == @position - (@positions.size - i)
+  }
+
+  claim is_ring(@visible_positions, @positions, @visible)
+    and @visible == @positions.size
+    and @code_size == 0
+
+  for position in @position - @code_size..@position {
+    invariant is_ring(@visible_positions, @positions, @visible)
+      and @visible == @positions.size - (@position - position)
+
+    @add_visible(position)
+  }
+
+  @code_size = 0
+}
+
+// Skips some text, given that no match that's yet to end starts before its end. That may be inside
+// a color code, since a match doesn't depend on the text before it.
+pub fn Scanner.skip(edit self, patterns: Automaton, skipped: [u8]) {
+  proved require @follows(patterns)
+  claim @follows(patterns) and @text == old @text + skipped
+  claim @position == old @position + skipped.size and @resumed_at == @position
+
+  @position += skipped.size
   @phase = :outside
   @code_size = 0
   @tracks.truncate(1)
-  @tracks[0].state = root
+  @tracks[0] = Track { state: root, origin: @position, visible_at_origin: @visible }
+
+  @text = proof_only(@text + skipped)
+  @resumed_at = proof_only(@position)
+  @seen = proof_only(@seen[..@visible])
+  @positions = proof_only(@positions[..@visible])
+  proof automaton.root_is_empty(patterns)
+  prove @word(@tracks[0]) == [] and @catches(@tracks[0], @position)
 }
 
 // The earliest position at which a match that's yet to end could start.
 pub fn Scanner.undecided_from(self, patterns: Automaton) -> Int {
-  proved require patterns.is_built()
+  proved require @follows(patterns)
+  claim @resumed_at <= result <= @position and could_grow(patterns.patterns, @since(result))
+  claim every start in @resumed_at..result { not could_grow(patterns.patterns, @since(start)) }
 
   var earliest = @position
-  for track in @tracks {
-    var depth = patterns.open_depth(track.state)
-    if @code_size > 0 and patterns.open_depth(track.before_code) > 0 {
-      depth = max(depth, patterns.open_depth(track.before_code) + @code_size)
+  for i, track in @tracks {
+    invariant @resumed_at <= earliest <= @position
+      and could_grow(patterns.patterns, @since(earliest))
+    invariant every j in 0..i {
+      earliest <= @start(@tracks[j], @open_size(patterns, @tracks[j]))
     }
 
-    earliest = min(earliest, @start_of(track, depth))
+    proof open_part_could_grow(patterns, self, track)
+    earliest = min(earliest, @start_of(track, @open_depth(patterns, track)))
   }
 
+  proof none_grows_earlier(patterns, self, earliest)
   earliest
 }
 
-fn Scanner.add_matches(self, patterns: Automaton, track: Track, edit found: List<Match>) {
-  proved require patterns.is_built()
+// How many of the latest bytes that the track has read could still grow into a match.
+inline fn Scanner.open_depth(self, patterns: Automaton, track: Track) -> Int {
+  proved require patterns.is_built() and @has_positions(patterns) and @is_track(patterns, track)
+  claim result == @open_size(patterns, track) and result <= patterns.longest + @code_size
 
+  spec word = @word(track)
+  proof state_knows(patterns, track.state, word, :open, [])
+  prove word[..word.size] == word
+  var depth = patterns.open_depth(track.state)
+  if @code_size > 0 {
+    proof state_knows(patterns, track.before_code, word[..word.size - @code_size], :open, [])
+    before_code = patterns.open_depth(track.before_code)
+    if before_code > 0 { depth = max(depth, before_code + @code_size) }
+  }
+
+  depth
+}
+
+fn Scanner.add_matches(self, patterns: Automaton, track: Track, edit found: List<Match>) {
+  proved require patterns.is_built() and @has_positions(patterns)
+  proved require @is_track(patterns, track) and @ends_visibly(track)
+  claim @has_added_matches(patterns, old found, found) and @has_reported(patterns, track, found)
+
+  spec word = @word(track)
+  spec longest = longest_end(patterns.patterns, :whole, word)
+  proof state_knows(patterns, track.state, word, :whole, [])
   var matched = patterns.longest_match(track.state)
   while matched != root {
-    start = @start_of(track, patterns.size_of(matched))
-    for owner in patterns.owners_of(matched) { found.push(Match { start, owner }) }
+    invariant (matched == root) == (patterns.prefix(matched).size == 0)
+      and is_suffix(patterns.prefix(matched), word)
+    invariant matched == root or fits(patterns.patterns, :whole, patterns.prefix(matched))
+    invariant @has_added_matches(patterns, old found, found)
+    invariant patterns.prefix(matched) == longest
+      or has_match_by(found, @start(track, longest.size))
+
+    size = patterns.size_of(matched)
+    start = @start_of(track, size)
+    prove @is_real(track, size) and reading(@since(start)).kept == patterns.prefix(matched)
+    prove is_match(patterns.patterns, @since(start))
+    spec earlier = found
+    for i, owner in patterns.owners_of(matched) {
+      invariant earlier.is_prefix_of(found) and found.size == earlier.size + i
+      invariant every j in earlier.size..found.size { found[j].start == start }
+
+      found.push(Match { start, owner })
+    }
+
+    prove found[earlier.size].start == start
     matched = patterns.shorter_match(matched)
   }
+
+  proof longest_is_enough(patterns, self, track, found)
 }
 
 // Where the latest `count` bytes that the track has read begin in the stream.
 fn Scanner.start_of(self, track: Track, count: Int) -> Int {
+  proved require @lists_positions() and @is_placed(track)
+  proved require 0 <= count < @visible_positions.size + @code_size
+  claim result == @start(track, count)
+
   if count <= @code_size { return @position - count }
 
   index = @visible - (count - @code_size)
@@ -119,41 +301,70 @@ fn Scanner.start_of(self, track: Track, count: Int) -> Int {
   @visible_positions[index & (@visible_positions.size - 1)]
 }
 
-fn Scanner.add_visible(edit self, position: Int) {
-  @visible_positions[@visible & (@visible_positions.size - 1)] = position
-  @visible += 1
-}
-
-// What looked like the start of a code has turned out to be ordinary text.
-fn Scanner.abandon_code(edit self) {
-  for position in @position - @code_size..@position { @add_visible(position) }
-  @code_size = 0
-}
-
 fn Scanner.close_code(edit self, patterns: Automaton, last_byte: u8, edit found: List<Match>) {
-  proved require patterns.is_built()
+  proved require @follows(patterns) and noise.phase_after(@phase, last_byte) is :closed
+  claim @follows(patterns) and @is_next(old self, last_byte)
+  claim @has_added_matches(patterns, old found, found)
+  claim @has_found_all(patterns, found)
 
+  spec first = @position - @code_size + 1
   for edit track in @tracks { track.state = track.before_code }
+  @phase = :closed
+  @position += 1
   @code_size = 0
+  @text = proof_only(@text + [last_byte])
+  @seen = proof_only(@seen[..@visible])
+  @positions = proof_only(@positions[..@visible])
+  proof closes(patterns, old self, self, last_byte)
 
   state = patterns.next(@within_code, last_byte)
-  begun_inside = Track { state, origin: @position, visible_at_origin: @visible }
+  begun_inside = Track {
+    state,
+    origin: @position,
+    visible_at_origin: @visible,
+    head: proof_only(@since(first)),
+  }
+
+  proof begins_inside(patterns, self, begun_inside, first)
   @add_matches(patterns, begun_inside, edit found)
+  @keep_if_needed(patterns, begun_inside, proof_only(first))
+}
+
+fn Scanner.keep_if_needed(edit self, patterns: Automaton, track: Track, first: ProofOnly<Int>) {
+  proved require patterns.is_built()
+    and @has_positions(patterns)
+    and @has_phase(patterns)
+    and @code_size == 0
+  proved require @has_tracks_before(patterns, first)
+    and @is_caught(@position)
+    and @resumed_at <= first
+    and @is_plain_from(first)
+  proved require @is_track(patterns, track) and track.visible_at_origin == @visible
+  proved require every start in first..@position { @catches(track, start) }
+  claim @follows(patterns)
+
+  proof is_kept_somewhere(patterns, self, track, first)
 
   // An older track in the same state finds the same matches, and they start no later.
-  if patterns.open_depth(state) > 0 and @tracks.all(track => track.state != state) {
-    @tracks.push(begun_inside)
+  if patterns.open_depth(track.state) > 0 and @tracks.all(older => older.state != track.state) {
+    @tracks.push(track)
+    prove @tracks[@tracks.size - 1] == track
   }
 }
 
 // The first track sees every partial match that lies wholly after another's origin.
 fn Scanner.drop_spent_tracks(edit self, patterns: Automaton) {
-  proved require patterns.is_built()
+  proved require @follows(patterns) and @code_size == 0
+  claim @follows(patterns)
 
   for i in reverse 1..@tracks.size {
+    invariant @follows(patterns)
+
     track = @tracks[i]
-    if patterns.open_depth(track.state) <= @visible - track.visible_at_origin {
+    if @open_depth(patterns, track) <= @visible - track.visible_at_origin {
+      spec was = self
       @tracks.swap_remove(i)
+      proof drops_spent(patterns, was, self, i)
     }
   }
 }

@@ -1,0 +1,670 @@
+// What the scanner's fields have to do with the text that it has read.
+//
+// Each track has read a word. Every end of that word is how the stream reads from some position, so
+// no match is invented. And each stretch that could still grow is an end of some track's word, so
+// none is missed.
+part of scanner
+
+spec fn Scanner.word(self, track: Track) -> [u8] {
+  track.head + @seen[track.visible_at_origin.clamp(0, @seen.size)..]
+}
+
+// What `start_of` works out, with no limit from the ring.
+spec fn Scanner.start(self, track: Track, count: Int) -> Int {
+  index = @positions.size - count
+  if count <= 0 {
+    @position
+  } else if index < max(track.visible_at_origin, 0) {
+    track.origin - (track.visible_at_origin - index)
+  } else {
+    @positions[index]
+  }
+}
+
+// The bytes that aren't known to be noise are listed in order, and the ring has the latest.
+spec fn Scanner.lists_positions(self) -> Bool {
+  size = @visible + @code_size
+  @visible >= 0
+    and @code_size >= 0
+    and @seen.size == size
+    and @positions.size == size
+    and (every j in 0..size {
+      every i in 0..j { @positions[i] < @positions[j] }
+    })
+    and (every i in 0..size { @positions[i] <= @position - (size - i) })
+    and (every i in @visible..size { @positions[i] == @position - (size - i) })
+    and is_ring(@visible_positions, @positions, @visible)
+}
+
+spec fn Scanner.has_positions(self, patterns: Automaton) -> Bool {
+  @lists_positions() and @visible_positions.size > patterns.longest
+}
+
+// Whether the ring has the latest of the first `count` items.
+spec fn is_ring(ring: [Int], items: [Int], count: Int) -> Bool {
+  opaque
+  ring.size > 0
+    and ring.size & (ring.size - 1) == 0
+    and 0 <= count <= items.size
+    and every i in max(count - ring.size, 0)..count { ring[i & (ring.size - 1)] == items[i] }
+}
+
+proof fn slots_differ(size: Size, i: Int, j: Int) {
+  require size > 0, size & (size - 1) == 0, 0 <= i < j < i + size
+  claim i & (size - 1) != j & (size - 1) by bits
+}
+
+proof fn ring_keeps_latest(ring: [Int], items: [Int], count: Int) {
+  require is_ring(ring, items, count), count < items.size, count < 1 << 63, ring.size <= 1 << 56
+  claim ring.size > 0
+    and is_ring(ring.with_item_at(count & (ring.size - 1), items[count]), items, count + 1)
+
+  prove every i in max(count - ring.size + 1, 0)..count {
+    i & (ring.size - 1) != count & (ring.size - 1)
+  } by {
+    slots_differ(ring.size, i, count)
+  }
+}
+
+// From before the unfinished code, the text reads as in the scanner's phase. From inside it, the
+// text has no noise.
+spec fn Scanner.is_in_step(self, start: Int) -> Bool {
+  stretch = @since(start)
+  seen = reading(stretch)
+  (if stretch.size >= @code_size > 0 {
+    seen.phase == @phase and seen.code_size == @code_size
+  } else {
+    seen.code_size == 0
+  }) and (stretch.size > @code_size or seen.kept == stretch and not seen.starts_with_noise)
+}
+
+spec fn Scanner.has_phase(self, patterns: Automaton) -> Bool {
+  @text.size == @position
+    and 0 <= @resumed_at <= @position - @code_size <= @position
+    and (@code_size == 0) == (@phase is :outside | :closed)
+    and (every start in @resumed_at..=@position { @is_in_step(start) })
+    and (@code_size == 0 or is_after(patterns, @within_code, @since(@position - @code_size + 1)))
+}
+
+spec fn is_after(patterns: Automaton, state: State, word: [u8]) -> Bool {
+  patterns.prefix(state) == longest_end(patterns.patterns, :begun, word)
+}
+
+spec fn Scanner.is_placed(self, track: Track) -> Bool {
+  0 <= track.visible_at_origin <= @visible
+    and track.origin <= @position - (@positions.size - track.visible_at_origin)
+    and every i in track.visible_at_origin..@positions.size { track.origin <= @positions[i] }
+}
+
+spec fn Scanner.has_states(self, patterns: Automaton, track: Track) -> Bool {
+  word = @word(track)
+  is_after(patterns, track.state, word)
+    and (@code_size <= 0
+      or is_after(patterns, track.before_code, word[..max(word.size - @code_size, 0)]))
+}
+
+// Whether the end of the track's word is how the text reads from where the track says it starts.
+spec fn Scanner.is_real(self, track: Track, count: Int) -> Bool {
+  start = @start(track, count)
+  seen = reading(@since(start))
+  @resumed_at <= start < @position
+    and not seen.starts_with_noise
+    and seen.kept.size == count
+    and is_suffix(seen.kept, @word(track))
+}
+
+spec fn Scanner.is_track(self, patterns: Automaton, track: Track) -> Bool {
+  @is_placed(track)
+    and @has_states(patterns, track)
+    and every count in 1..=@word(track).size { @is_real(track, count) }
+}
+
+// Whether the track has read what the text reads as from `start`, and places it no later.
+spec fn Scanner.catches(self, track: Track, start: Int) -> Bool {
+  kept = reading(@since(start)).kept
+  is_suffix(kept, @word(track)) and @start(track, kept.size) <= start
+}
+
+spec fn Scanner.is_caught(self, start: Int) -> Bool {
+  any track in @tracks { @catches(track, start) }
+}
+
+spec fn Scanner.has_tracks(self, patterns: Automaton) -> Bool {
+  @tracks.size > 0
+    and (every track in @tracks {
+      @is_track(patterns, track) and @tracks[0].visible_at_origin <= track.visible_at_origin
+    })
+    and every start in @resumed_at..=@position {
+      not could_grow(patterns.patterns, @since(start)) or @is_caught(start)
+    }
+}
+
+// Whether `now` has read one more byte than `was`, leaving aside the tracks and the ring.
+spec fn Scanner.is_next(self, was: Scanner, byte: u8) -> Bool {
+  @text == was.text + [byte]
+    and @position == was.position + 1
+    and @resumed_at == was.resumed_at
+    and @phase == noise.phase_after(was.phase, byte)
+    and @code_size == (match @phase {
+      :outside | :closed => 0
+      :opened => 1
+      else => was.code_size + 1
+    })
+    and @seen.size == @visible + @code_size
+    and @positions.size == @seen.size
+    and if @phase is :closed {
+      was.seen.size >= was.visible >= 0
+        and was.positions.size >= was.visible
+        and @seen == was.seen[..was.visible]
+        and @positions == was.positions[..was.visible]
+    } else if noise.is_line_break(byte) {
+      @seen == was.seen and @positions == was.positions
+    } else {
+      @seen == was.seen + [byte] and @positions == was.positions + [was.position]
+    }
+}
+
+spec fn is_plain(stretch: [u8]) -> Bool {
+  seen = reading(stretch)
+  seen.kept == stretch and not seen.starts_with_noise and not seen.ends_with_noise
+}
+
+// How one more byte changes the reading from a position.
+proof fn reading_moves(patterns: Automaton, was: Scanner, now: Scanner, byte: u8, start: Int) {
+  require was.has_phase(patterns), now.is_next(was, byte), was.resumed_at <= start <= was.position
+  claim now.is_in_step(start) and now.since(start) == was.since(start) + [byte]
+  claim reading(now.since(start)) == reading(was.since(start)).then(byte)
+  claim if now.phase is :closed and start > was.position - was.code_size {
+    is_plain(now.since(start))
+  }
+
+  claim if now.phase is :closed and start <= was.position - was.code_size {
+    reading(now.since(start)).kept == reading(was.since(start)).firm()
+      and reading(was.since(start)).code_size == was.code_size
+      and reading(now.since(start)).ends_with_noise
+  }
+
+  claim if now.phase is not :closed {
+    reading(now.since(start)).kept
+        == reading(was.since(start)).kept + (if noise.is_line_break(byte) { [] } else { [byte] })
+      and reading(now.since(start)).ends_with_noise == noise.is_line_break(byte)
+  }
+
+  prove was.is_in_step(start)
+  prove now.since(start) == was.since(start) + [byte]
+
+  noise.reads_on(was.since(start), byte)
+}
+
+spec fn is_same_reader(a: Track, b: Track) -> Bool {
+  a.head == b.head and a.origin == b.origin and a.visible_at_origin == b.visible_at_origin
+}
+
+// Whether the track's states have moved on as they should.
+spec fn has_moved(patterns: Automaton, was: Track, now: Track, phase: Phase, byte: u8) -> Bool {
+  is_same_reader(was, now)
+    and now.before_code == (if phase is :opened { was.state } else { was.before_code })
+    and if phase is :closed {
+      now.state == was.before_code
+    } else if noise.is_line_break(byte) {
+      now.state == was.state
+    } else {
+      is_after(patterns, now.state, patterns.prefix(was.state) + [byte])
+    }
+}
+
+proof fn track_moves(
+  patterns: Automaton,
+  was: Scanner,
+  now: Scanner,
+  byte: u8,
+  before: Track,
+  after: Track,
+) {
+  require was.has_phase(patterns), was.has_positions(patterns), now.is_next(was, byte)
+  require was.is_track(patterns, before), has_moved(patterns, before, after, now.phase, byte)
+  claim now.is_track(patterns, after)
+
+  word = was.word(before)
+  growth = now.seen.size - was.seen.size
+  word_moves(patterns, was, now, byte, before, after)
+  suffixes.begun_goes_on(patterns.patterns, word, byte)
+  prove now.is_placed(after)
+  prove now.has_states(patterns, after)
+  prove every count in 1..=now.word(after).size { now.is_real(after, count) } by {
+    if count > growth {
+      prove was.is_real(before, count - growth)
+      prove now.start(after, count) == was.start(before, count - growth)
+      prove was.start(before, count - growth) <= was.position - (count - growth)
+      reading_moves(patterns, was, now, byte, was.start(before, count - growth))
+    } else {
+      reading_moves(patterns, was, now, byte, was.position)
+    }
+  }
+}
+
+proof fn word_moves(
+  patterns: Automaton,
+  was: Scanner,
+  now: Scanner,
+  byte: u8,
+  before: Track,
+  after: Track,
+) {
+  require was.has_positions(patterns),
+    now.is_next(was, byte),
+    was.is_placed(before),
+    is_same_reader(before, after)
+  claim was.word(before).size >= was.code_size
+  claim now.word(after)
+    == if now.phase is :closed {
+      was.word(before)[..was.word(before).size - was.code_size]
+    } else if noise.is_line_break(byte) {
+      was.word(before)
+    } else {
+      was.word(before) + [byte]
+    }
+}
+
+spec fn is_wanted(patterns: [Pattern], stretch: [u8]) -> Bool {
+  could_grow(patterns, stretch) or is_match(patterns, stretch)
+}
+
+// A stretch stays with the track that caught it, unless it began inside a code that has now ended.
+proof fn stays_caught(patterns: Automaton, was: Scanner, now: Scanner, byte: u8, start: Int) {
+  require was.has_phase(patterns),
+    was.has_positions(patterns),
+    was.has_tracks(patterns),
+    now.is_next(was, byte)
+  require now.tracks.size == was.tracks.size
+  require every i in 0..was.tracks.size { is_same_reader(was.tracks[i], now.tracks[i]) }
+  require was.resumed_at <= start <= was.position, is_wanted(patterns.patterns, now.since(start))
+  require now.phase is not :closed or start <= was.position - was.code_size
+  claim now.is_caught(start)
+
+  reading_moves(patterns, was, now, byte, start)
+  matching.has_grown(patterns.patterns, now.since(start), was.since(start).size)
+  prove now.since(start)[..was.since(start).size] == was.since(start)
+  prove was.is_caught(start)
+  prove every i in 0..was.tracks.size {
+    if was.catches(was.tracks[i], start) { now.catches(now.tracks[i], start) }
+  } by {
+    prove was.is_track(patterns, was.tracks[i])
+    word_moves(patterns, was, now, byte, was.tracks[i], now.tracks[i])
+  }
+}
+
+// All but the stretches that began inside a code that has just ended.
+spec fn Scanner.has_tracks_before(self, patterns: Automaton, end: Int) -> Bool {
+  @tracks.size > 0
+    and (every track in @tracks {
+      @is_track(patterns, track) and @tracks[0].visible_at_origin <= track.visible_at_origin
+    })
+    and every start in @resumed_at..end {
+      not is_wanted(patterns.patterns, @since(start)) or @is_caught(start)
+    }
+}
+
+proof fn tracks_move(patterns: Automaton, was: Scanner, now: Scanner, byte: u8) {
+  require was.follows(patterns), now.is_next(was, byte), now.tracks.size == was.tracks.size
+  require every i in 0..was.tracks.size {
+    has_moved(patterns, was.tracks[i], now.tracks[i], now.phase, byte)
+  }
+
+  claim now.has_tracks_before(
+    patterns,
+    now.position - if now.phase is :closed { was.code_size } else { 0 },
+  )
+  claim every start in now.resumed_at..=now.position { now.is_in_step(start) }
+  claim now.is_caught(now.position)
+
+  end = now.position - if now.phase is :closed { was.code_size } else { 0 }
+  prove every i in 0..now.tracks.size { now.is_track(patterns, now.tracks[i]) } by {
+    track_moves(patterns, was, now, byte, was.tracks[i], now.tracks[i])
+  }
+
+  prove every start in now.resumed_at..end {
+    if is_wanted(patterns.patterns, now.since(start)) { now.is_caught(start) }
+  } by {
+    stays_caught(patterns, was, now, byte, start)
+  }
+
+  prove every start in now.resumed_at..now.position { now.is_in_step(start) } by {
+    reading_moves(patterns, was, now, byte, start)
+  }
+
+  prove now.is_in_step(now.position) and now.catches(now.tracks[0], now.position)
+}
+
+proof fn starts_in_order(
+  patterns: Automaton,
+  scanner: Scanner,
+  track: Track,
+  fewer: Int,
+  more: Int,
+) {
+  require scanner.has_positions(patterns), scanner.is_placed(track), 0 <= fewer <= more
+  claim scanner.start(track, more) <= scanner.start(track, fewer) <= scanner.position - fewer
+}
+
+// The longest end of a track's word that fits is what its state says, and no other is longer.
+proof fn state_knows(patterns: Automaton, state: State, word: [u8], fit: Fit, end: [u8]) {
+  require is_after(patterns, state, word)
+  claim longest_end(patterns.patterns, fit, patterns.prefix(state))
+    == longest_end(patterns.patterns, fit, word)
+  claim if is_suffix(end, word) and fits(patterns.patterns, fit, end) {
+    is_suffix(end, longest_end(patterns.patterns, fit, word))
+  }
+
+  suffixes.begun_is_enough(patterns.patterns, fit, word)
+  if is_suffix(end, word) and fits(patterns.patterns, fit, end) {
+    suffixes.none_is_longer(patterns.patterns, fit, word, end)
+  }
+}
+
+// How much of the end of the track's word could still grow into a match.
+spec fn Scanner.open_size(self, patterns: Automaton, track: Track) -> Int {
+  word = @word(track)
+  firm =
+    longest_end(patterns.patterns, :open, word[..(word.size - @code_size).clamp(0, word.size)]).size
+  max(
+    longest_end(patterns.patterns, :open, word).size,
+    if firm > 0 { firm + @code_size } else { 0 },
+  )
+}
+
+proof fn open_part_could_grow(patterns: Automaton, scanner: Scanner, track: Track) {
+  require scanner.has_positions(patterns),
+    scanner.has_phase(patterns),
+    scanner.is_track(patterns, track)
+  claim scanner.resumed_at
+    <= scanner.start(track, scanner.open_size(patterns, track))
+    <= scanner.position
+  claim could_grow(
+    patterns.patterns,
+    scanner.since(scanner.start(track, scanner.open_size(patterns, track))),
+  )
+
+  count = scanner.open_size(patterns, track)
+  start = scanner.start(track, count)
+  word = scanner.word(track)
+  if count > 0 {
+    prove scanner.is_real(track, count) and scanner.is_in_step(start)
+    starts_in_order(patterns, scanner, track, count, count)
+    seen = reading(scanner.since(start))
+    if count == longest_end(patterns.patterns, :open, word).size {
+      prove seen.kept == longest_end(patterns.patterns, :open, word)
+    } else {
+      prove seen.firm()
+        == longest_end(patterns.patterns, :open, word[..word.size - scanner.code_size])
+    }
+  }
+}
+
+proof fn open_part_is_earliest(patterns: Automaton, scanner: Scanner, track: Track, start: Int) {
+  require scanner.has_positions(patterns), scanner.has_phase(patterns), scanner.is_placed(track)
+  require scanner.resumed_at <= start <= scanner.position, scanner.catches(track, start)
+  require could_grow(patterns.patterns, scanner.since(start))
+  claim reading(scanner.since(start)).kept.size <= scanner.open_size(patterns, track)
+  claim scanner.start(track, scanner.open_size(patterns, track)) <= start
+
+  seen = reading(scanner.since(start))
+  word = scanner.word(track)
+  prove scanner.is_in_step(start)
+  if fits(patterns.patterns, :open, seen.kept) {
+    suffixes.none_is_longer(patterns.patterns, :open, word, seen.kept)
+  } else if seen.kept.size > 0 {
+    prove seen.code_size == scanner.code_size
+    suffixes.none_is_longer(
+      patterns.patterns,
+      :open,
+      word[..word.size - scanner.code_size],
+      seen.firm(),
+    )
+  }
+
+  starts_in_order(patterns, scanner, track, seen.kept.size, scanner.open_size(patterns, track))
+}
+
+// The first track catches all that a spent one does.
+proof fn is_not_needed(patterns: Automaton, scanner: Scanner, track: Track, start: Int) {
+  require scanner.follows(patterns), scanner.code_size == 0, scanner.tracks.has(track)
+  require scanner.open_size(patterns, track) <= scanner.visible - track.visible_at_origin
+  require scanner.resumed_at <= start <= scanner.position, scanner.catches(track, start)
+  require could_grow(patterns.patterns, scanner.since(start))
+  claim scanner.catches(scanner.tracks[0], start)
+
+  open_part_is_earliest(patterns, scanner, track, start)
+  prove is_suffix(reading(scanner.since(start)).kept, scanner.seen[track.visible_at_origin..])
+}
+
+spec fn Scanner.is_plain_from(self, first: Int) -> Bool {
+  every start in first..@position { is_plain(@since(start)) }
+}
+
+// A track that has read all of a code after its ESC catches whatever began inside that code.
+proof fn begins_inside(patterns: Automaton, scanner: Scanner, track: Track, first: Int) {
+  require scanner.has_positions(patterns),
+    scanner.code_size == 0,
+    scanner.text.size == scanner.position
+  require 0 <= scanner.resumed_at <= first <= scanner.position, scanner.is_plain_from(first)
+  require track.head == scanner.since(first), is_after(patterns, track.state, track.head)
+  require track.origin == scanner.position, track.visible_at_origin == scanner.visible
+  claim scanner.is_track(patterns, track) and scanner.ends_visibly(track)
+  claim every start in first..=scanner.position { scanner.catches(track, start) }
+
+  prove scanner.word(track) == track.head
+  prove every count in 1..=track.head.size { scanner.is_real(track, count) } by {
+    prove scanner.start(track, count) == scanner.position - count
+  }
+}
+
+// What a track has just caught, another in the same state has too.
+proof fn same_state_catches(
+  patterns: Automaton,
+  scanner: Scanner,
+  newer: Track,
+  older: Track,
+  start: Int,
+) {
+  require scanner.has_positions(patterns),
+    scanner.is_track(patterns, older),
+    scanner.is_track(patterns, newer)
+  require older.state == newer.state, scanner.catches(newer, start)
+  require fits(patterns.patterns, :open, scanner.since(start)),
+    reading(scanner.since(start)).kept == scanner.since(start)
+  require scanner.since(start).size == scanner.position - start
+  claim scanner.catches(older, start)
+
+  state_knows(patterns, newer.state, scanner.word(newer), :open, scanner.since(start))
+  state_knows(patterns, older.state, scanner.word(older), :open, [])
+  starts_in_order(patterns, scanner, older, scanner.since(start).size, scanner.since(start).size)
+}
+
+spec fn Scanner.ends_visibly(self, track: Track) -> Bool {
+  every count in 1..=@word(track).size { not reading(@since(@start(track, count))).ends_with_noise }
+}
+
+// Whether each match that the track catches is in the list, or lies within one that is.
+spec fn Scanner.has_reported(self, patterns: Automaton, track: Track, found: [Match]) -> Bool {
+  every start in @resumed_at..@position {
+    if is_match(patterns.patterns, @since(start)) and @catches(track, start) {
+      has_match_by(found, start)
+    }
+  }
+}
+
+// Whether the last byte is noise from every position, or from none.
+spec fn Scanner.all_end_alike(self) -> Bool {
+  every start in @resumed_at..@position {
+    reading(@since(start)).ends_with_noise == reading(@since(@position - 1)).ends_with_noise
+  }
+}
+
+spec fn have_moved(patterns: Automaton, was: Scanner, now: Scanner, byte: u8) -> Bool {
+  now.tracks.size == was.tracks.size and every i in 0..was.tracks.size {
+    has_moved(patterns, was.tracks[i], now.tracks[i], now.phase, byte)
+  }
+}
+
+proof fn advances(patterns: Automaton, was: Scanner, now: Scanner, byte: u8) {
+  require was.follows(patterns), now.is_next(was, byte), have_moved(patterns, was, now, byte)
+  require now.phase is not :closed
+  require now.phase is not :opened or is_after(patterns, now.within_code, [])
+  require now.phase is :outside | :opened
+    or is_after(patterns, now.within_code, patterns.prefix(was.within_code) + [byte])
+  claim now.has_phase(patterns)
+    and now.has_tracks_before(patterns, now.position)
+    and now.is_caught(now.position)
+  claim noise.is_line_break(byte) == reading(now.since(now.position - 1)).ends_with_noise
+    and now.all_end_alike()
+
+  suffixes.begun_goes_on(patterns.patterns, was.since(was.position - was.code_size + 1), byte)
+  tracks_move(patterns, was, now, byte)
+  prove every start in now.resumed_at..now.position {
+    reading(now.since(start)).ends_with_noise == noise.is_line_break(byte)
+  } by {
+    reading_moves(patterns, was, now, byte, start)
+  }
+}
+
+proof fn closes(patterns: Automaton, was: Scanner, now: Scanner, byte: u8) {
+  require was.follows(patterns), now.is_next(was, byte), have_moved(patterns, was, now, byte)
+  require now.phase is :closed
+
+  spec first = now.position - was.code_size
+  claim now.has_phase(patterns)
+    and now.has_tracks_before(patterns, first)
+    and now.is_caught(now.position)
+  claim now.is_plain_from(first)
+    and every start in now.resumed_at..first { reading(now.since(start)).ends_with_noise }
+  claim longest_end(patterns.patterns, :begun, patterns.prefix(was.within_code) + [byte])
+    == longest_end(patterns.patterns, :begun, now.since(first))
+
+  suffixes.begun_goes_on(patterns.patterns, was.since(first), byte)
+  prove now.since(first) == was.since(first) + [byte]
+  tracks_move(patterns, was, now, byte)
+  prove every start in now.resumed_at..first { reading(now.since(start)).ends_with_noise } by {
+    reading_moves(patterns, was, now, byte, start)
+  }
+
+  prove every start in first..now.position { is_plain(now.since(start)) } by {
+    reading_moves(patterns, was, now, byte, start)
+  }
+}
+
+proof fn all_end_visibly(patterns: Automaton, scanner: Scanner, track: Track) {
+  require scanner.is_track(patterns, track), scanner.all_end_alike()
+  require not reading(scanner.since(scanner.position - 1)).ends_with_noise
+  claim scanner.ends_visibly(track)
+
+  prove every count in 1..=scanner.word(track).size {
+    not reading(scanner.since(scanner.start(track, count))).ends_with_noise
+  } by {
+    prove scanner.is_real(track, count)
+  }
+}
+
+proof fn none_grows_earlier(patterns: Automaton, scanner: Scanner, earliest: Int) {
+  require scanner.follows(patterns), earliest <= scanner.position
+  require every track in scanner.tracks {
+    earliest <= scanner.start(track, scanner.open_size(patterns, track))
+  }
+
+  claim every start in scanner.resumed_at..earliest {
+    not could_grow(patterns.patterns, scanner.since(start))
+  }
+
+  prove every start in scanner.resumed_at..earliest {
+    every track in scanner.tracks {
+      if scanner.catches(track, start) { not could_grow(patterns.patterns, scanner.since(start)) }
+    }
+  } by {
+    if could_grow(patterns.patterns, scanner.since(start)) {
+      open_part_is_earliest(patterns, scanner, track, start)
+    }
+  }
+}
+
+// A track's longest match covers all the others that it catches.
+proof fn longest_is_enough(patterns: Automaton, scanner: Scanner, track: Track, found: [Match]) {
+  spec size = longest_end(patterns.patterns, :whole, scanner.word(track)).size
+
+  require scanner.has_positions(patterns), scanner.is_placed(track)
+  require size == 0 or has_match_by(found, scanner.start(track, size))
+
+  claim scanner.has_reported(patterns, track, found)
+
+  prove every start in scanner.resumed_at..scanner.position {
+    if is_match(patterns.patterns, scanner.since(start)) and scanner.catches(track, start) {
+      has_match_by(found, start)
+    }
+  } by {
+    kept = reading(scanner.since(start)).kept
+    suffixes.none_is_longer(patterns.patterns, :whole, scanner.word(track), kept)
+    starts_in_order(patterns, scanner, track, kept.size, size)
+  }
+}
+
+// If anything that began inside the code could grow, the new track's state shows it, and any older
+// track in that state catches it too.
+proof fn is_kept_somewhere(patterns: Automaton, scanner: Scanner, track: Track, first: Int) {
+  require scanner.has_positions(patterns), scanner.has_phase(patterns), scanner.code_size == 0
+  require scanner.has_tracks_before(patterns, first),
+    scanner.resumed_at <= first,
+    scanner.is_plain_from(first)
+  require scanner.is_track(patterns, track),
+    every start in first..scanner.position { scanner.catches(track, start) }
+  claim every start in first..scanner.position { scanner.is_shared(patterns, track, start) }
+
+  prove every start in first..scanner.position {
+    if could_grow(patterns.patterns, scanner.since(start)) {
+      scanner.is_shared(patterns, track, start)
+    }
+  } by {
+    prove scanner.is_in_step(start) and reading(scanner.since(start)).firm() == scanner.since(start)
+    state_knows(patterns, track.state, scanner.word(track), :open, scanner.since(start))
+    prove every older in scanner.tracks {
+      if older.state == track.state { scanner.catches(older, start) }
+    } by {
+      same_state_catches(patterns, scanner, track, older, start)
+    }
+  }
+}
+
+spec fn Scanner.is_shared(self, patterns: Automaton, track: Track, start: Int) -> Bool {
+  not could_grow(patterns.patterns, @since(start))
+    or longest_end(patterns.patterns, :open, patterns.prefix(track.state)).size > 0
+      and every older in @tracks { older.state != track.state or @catches(older, start) }
+}
+
+proof fn drops_spent(patterns: Automaton, was: Scanner, now: Scanner, spent: Int) {
+  require was.follows(patterns), was.code_size == 0, 0 < spent < was.tracks.size
+  require was.open_size(patterns, was.tracks[spent])
+    <= was.visible - was.tracks[spent].visible_at_origin
+  require identical(now, Scanner { ..was, tracks: now.tracks }),
+    identical(now.tracks, was.tracks.swap_removed(spent))
+  claim now.follows(patterns)
+
+  prove every start in was.resumed_at..=was.position {
+    every i in 0..was.tracks.size {
+      if could_grow(patterns.patterns, was.since(start)) and was.catches(was.tracks[i], start) {
+        now.is_caught(start)
+      }
+    }
+  } by {
+    if i == spent { is_not_needed(patterns, was, was.tracks[i], start) }
+    prove now.catches(
+      now.tracks[if i == spent { 0 } else if i == now.tracks.size { spent } else { i }],
+      start,
+    )
+  }
+
+  prove every track in now.tracks { now.is_track(patterns, track) } by {
+    prove was.tracks.has(track) and was.is_track(patterns, track)
+  }
+
+  prove now.has_tracks(patterns)
+  prove now.has_positions(patterns)
+  prove now.has_phase(patterns)
+}
