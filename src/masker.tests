@@ -130,7 +130,9 @@ test "skipping ahead gives the same result as scanning every byte" (seed: u32) {
 
   var plain = masker_for(patterns), expected = List<u8>()
   plain.tail.append(text)
-  for byte in text { _ = plain.search.step(byte, plain.max_tail, edit plain.tail) }
+  for byte in text {
+    _ = plain.search.step(byte, plain.max_tail, edit plain.tail, proof_only(0))
+  }
 
   var fast = masker_for(patterns), out = List<u8>()
   for chunk in text.chunks(1 + rng.below(1000)) { fast.feed(chunk, edit out) }

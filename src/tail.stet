@@ -61,6 +61,7 @@ pub fn Tail.append(edit self, chunk: [u8]) {
 
 // Masks a match. Matches have to come in the order of their ends.
 pub fn Tail.hide(edit self, found: Span, owner: u32) {
+  proved require @decided <= found.start and found.end <= @stream.size
   claim @hidden == old @hidden + [found]
 
   merged = @hide_uncounted(found)
@@ -73,7 +74,7 @@ pub fn Tail.hide(edit self, found: Span, owner: u32) {
 
 // Masks a stretch that needn't be a match, and returns the span of the mask that now covers it.
 pub fn Tail.hide_uncounted(edit self, span: Span) -> Span {
-  require @decided <= span.start and span.end <= @end()
+  proved require @decided <= span.start and span.end <= @stream.size
   claim @hidden == old @hidden + [span]
 
   proof masking.same_output(@stream, @hidden, @stream, @hidden + [span], @mask, @start)
@@ -86,7 +87,7 @@ pub fn Tail.hide_uncounted(edit self, span: Span) -> Span {
 // A mask is written as soon as its start is certain. Its span is kept while it can still grow, and
 // the bytes that it grows over are just dropped.
 pub fn Tail.release(edit self, undecided_from: Int, edit out: List<u8>) {
-  require @decided <= undecided_from <= @end()
+  proved require @decided <= undecided_from <= @stream.size
   claim @decided == undecided_from
   claim @has_added(old @written, old out, out)
   claim every end: Int {
