@@ -1,8 +1,13 @@
 // The log that's expected for a given input. Only claims use this.
 //
 // It depends on the whole input alone, and knows nothing of reads, automata or spans.
+part proofs/expected
+
 import ./automaton { Pattern }
+import ./masks
 import ./matching { could_grow, is_match }
+import ./noise { Phase, reading }
+import ./suffixes { fits, is_suffix }
 
 pub spec data Rules { patterns: List<Pattern>, mask: List<u8>, max_tail: Int }
 
@@ -33,4 +38,24 @@ pub spec fn Rules.log(self, input: [u8], size: Int) -> [u8] {
   } else {
     before + @mask
   }
+}
+
+pub spec fn Rules.has_safe_mask(self) -> Bool {
+  masks.is_safe(@mask, @patterns) and masks.is_never_noise(@mask)
+}
+
+// Whether no part of the text is a pattern, even with its noise taken out.
+pub spec fn Rules.is_clean(self, text: [u8]) -> Bool {
+  every end in 0..=text.size {
+    every start in 0..=end { not fits(@patterns, :whole, reading(text[start..end]).kept) }
+  }
+}
+
+// No pattern can be read from the log, however much of it has been written.
+pub proof fn shows_no_pattern(rules: Rules, input: [u8], size: Int) {
+  require rules.has_safe_mask(), 0 <= size <= input.size
+  claim rules.is_clean(rules.log(input, size))
+
+  log_has_no_match(rules, input, size)
+  no_match_is_clean(rules, rules.log(input, size))
 }

@@ -26,12 +26,19 @@ pub fn choose(patterns: [Pattern]) -> Text? {
   candidates.first_where(mask => not patterns.any(pattern => can_overlap(mask, pattern.bytes)))
 }
 
-spec fn is_safe(mask: Str, patterns: [Pattern]) -> Bool {
-  every pattern in patterns { not can_overlap(mask, pattern.bytes) }
+pub spec fn is_safe(mask: [u8], patterns: [Pattern]) -> Bool {
+  every pattern in patterns { not could_share_a_byte(mask, pattern.bytes) }
+}
+
+// Whether some text has a copy of each, and those overlap.
+spec fn could_share_a_byte(mask: [u8], form: [u8]) -> Bool {
+  any shift in 1 - mask.size..form.size {
+    overlap_in(overlaid(mask, form, shift), mask, max(shift, 0), form, max(-shift, 0))
+  }
 }
 
 // Otherwise a match could step over the mask, and join the texts on its two sides.
-spec fn is_never_noise(mask: [u8]) -> Bool {
+pub spec fn is_never_noise(mask: [u8]) -> Bool {
   mask.size > 0 and every byte in mask {
     not noise.is_line_break(byte)
       and every phase: Phase { noise.phase_after(phase, byte) is :outside }
@@ -44,12 +51,7 @@ fn can_overlap(mask: [u8], form: [u8]) -> Bool {
     if not result { not overlap_in(text, mask, mask_at, form, form_at) }
   }
 
-  // If it's true, there is such a text.
-  claim if result {
-    any shift in 1 - mask.size..form.size {
-      overlap_in(overlaid(mask, form, shift), mask, max(shift, 0), form, max(-shift, 0))
-    }
-  }
+  claim result == could_share_a_byte(mask, form)
 
   for shift in 1 - mask.size..form.size {
     if agrees(mask, form, shift) { return true }
@@ -77,4 +79,21 @@ spec fn is_at(text: [u8], part: [u8], at: Int) -> Bool {
 // The form, with the mask written over it from `shift` bytes in.
 spec fn overlaid(mask: [u8], form: [u8], shift: Int) -> [u8] {
   form[..shift.clamp(0, form.size)] + mask + form[(shift + mask.size).clamp(0, form.size)..]
+}
+
+// A safe mask differs from a pattern wherever the two are laid over each other.
+pub proof fn never_agrees(mask: [u8], patterns: [Pattern], pattern: Pattern, shift: Int) {
+  require is_safe(mask, patterns), patterns.has(pattern), mask.size > 0
+  require -mask.size < shift < pattern.bytes.size
+  claim any i in max(shift, 0)..min(shift + mask.size, pattern.bytes.size) {
+    pattern.bytes[i] != mask[i - shift]
+  }
+
+  prove not overlap_in(
+    overlaid(mask, pattern.bytes, shift),
+    mask,
+    max(shift, 0),
+    pattern.bytes,
+    max(-shift, 0),
+  )
 }

@@ -53,3 +53,44 @@ pub proof fn reads_apart(before: [u8], after: [u8]) {
     prove before + rest + [last] == before + after
   }
 }
+
+// The size of the line break or the color code that the text starts with, if there is one.
+pub spec fn leading_size(text: [u8]) -> Int {
+  claim if reading(text).starts_with_noise {
+    0 < result <= text.size and reading(text[..result]).kept == []
+  }
+
+  if text.size == 0 { return 0 }
+  shorter = text[..text.size - 1]
+  prove every size in 0..text.size { shorter[..size] == text[..size] }
+  prove text[..text.size] == text
+  if reading(shorter).starts_with_noise { leading_size(shorter) } else { text.size }
+}
+
+// The same, for one that it ends with.
+pub spec fn trailing_size(text: [u8]) -> Int {
+  claim if reading(text).ends_with_noise {
+    0 < result <= text.size and reading(text[..text.size - result]).kept == reading(text).kept
+  }
+
+  last = text.last() else return 0
+  shorter = text[..text.size - 1]
+  proof firm_is_before_code(shorter)
+  prove shorter[..shorter.size - reading(shorter).code_size]
+    == text[..shorter.size - reading(shorter).code_size]
+  if is_line_break(last) { 1 } else { reading(shorter).code_size + 1 }
+}
+
+proof fn firm_is_before_code(text: [u8]) {
+  claim reading(text).firm() == reading(text[..text.size - reading(text).code_size]).kept
+  decreases text.size
+
+  prove text[..text.size] == text
+
+  if text.size > 0 {
+    shorter = text[..text.size - 1]
+    firm_is_before_code(shorter)
+    prove shorter[..shorter.size - reading(shorter).code_size]
+      == text[..shorter.size - reading(shorter).code_size]
+  }
+}
