@@ -40,6 +40,14 @@ pub spec fn Rules.log(self, input: [u8], size: Int) -> [u8] {
   }
 }
 
+// Whether the log has been written for all the input but a bounded tail, and that tail is the end
+// of a stretch that could still grow into a match.
+pub spec fn Rules.is_prompt(self, input: [u8], written: [u8]) -> Bool {
+  any size in max(input.size - @max_tail, 0)..=input.size {
+    written == @log(input, size) and any start in 0..=size { could_grow(@patterns, input[start..]) }
+  }
+}
+
 pub spec fn Rules.has_safe_mask(self) -> Bool {
   masks.is_safe(@mask, @patterns) and masks.is_never_noise(@mask)
 }

@@ -1,5 +1,7 @@
 // Works out the forms in which a secret could appear in a log.
+import ./automaton { Pattern }
 import ./noise
+import ./secrets { Secret }
 import ./sixbit
 
 type Escaping =
@@ -55,4 +57,62 @@ pub fn of(secret: [u8]) -> List<List<u8>> {
   }
 
   forms
+}
+
+// Each pattern's owner is its secret's place in the list.
+pub fn patterns_for(listed: [Secret]) -> List<Pattern> {
+  claim are_all_in(result, listed) and are_only(result, listed)
+
+  var patterns = List<Pattern>()
+  for owner, secret in listed {
+    invariant are_all_in(patterns, listed[..owner]) and are_only(patterns, listed)
+
+    spec before_secret = patterns
+    for i, value in secret.values {
+      invariant before_secret.is_prefix_of(patterns) and are_only(patterns, listed)
+      invariant every j in 0..i { has_forms_of(patterns, secret.values[j]) }
+
+      spec before_value = patterns
+      patterns.append(of(value).map(bytes => Pattern { bytes, owner: u32(owner) }))
+      prove every k, form in of(value) { patterns[before_value.size + k].bytes == form }
+      prove every j in 0..i { has_forms_of(patterns, secret.values[j]) } by {
+        keeps_forms(before_value, patterns, secret.values[j])
+      }
+    }
+
+    prove every earlier in listed[..owner] {
+      every value in earlier.values { has_forms_of(patterns, value) }
+    } by {
+      keeps_forms(before_secret, patterns, value)
+    }
+  }
+
+  patterns
+}
+
+// Whether every form of every secret is among the patterns.
+pub spec fn are_all_in(patterns: [Pattern], listed: [Secret]) -> Bool {
+  every secret in listed {
+    every value in secret.values { has_forms_of(patterns, value) }
+  }
+}
+
+// Whether every pattern is a form of its owner.
+pub spec fn are_only(patterns: [Pattern], listed: [Secret]) -> Bool {
+  every pattern in patterns {
+    pattern.owner < listed.size and any value in listed[pattern.owner].values {
+      of(value) returns _ and of(value).has(pattern.bytes)
+    }
+  }
+}
+
+spec fn has_forms_of(patterns: [Pattern], value: List<u8>) -> Bool {
+  of(value) returns _ and every form in of(value) {
+    any pattern in patterns { pattern.bytes == form }
+  }
+}
+
+proof fn keeps_forms(fewer: [Pattern], more: [Pattern], value: List<u8>) {
+  require fewer.is_prefix_of(more), has_forms_of(fewer, value)
+  claim has_forms_of(more, value)
 }

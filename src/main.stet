@@ -4,11 +4,14 @@
 import cli
 import io
 import system
-import ./automaton { Pattern }
+import ./expected
 import ./forms
 import ./masker { Masker }
 import ./masks
 import ./secrets { Secret }
+
+// Standard output gets the masked log, and otherwise only the help, or counts that are sent there.
+claim never uses Stdout except [mask_log, cli.read, cli.report, write_counts]
 
 // Copies a build log from standard input to standard output, and masks the secrets in it.
 data Options {
@@ -28,16 +31,8 @@ fn read_secrets(file: Path) -> List<Secret> {
   }
 }
 
-fn patterns_for(listed: [Secret]) -> List<Pattern> {
-  var patterns = List<Pattern>()
-  for owner, secret in listed {
-    for bytes in secret.values.flat_map(value => forms.of(value)) {
-      patterns.push(Pattern { bytes, owner: u32(owner) })
-    }
-  }
-
-  patterns
-}
+// The bytes that a read gave. It has none if it failed or met the end of the input.
+spec fn bytes_of(outcome: List<u8>??) -> [u8] { (outcome else none) else [] }
 
 fn write_log(bytes: [u8]) {
   if bytes.is_empty() { return }
@@ -47,15 +42,41 @@ fn write_log(bytes: [u8]) {
 // Writes what each read releases before it waits for the next. If a read fails, the tail is
 // dropped, since the rest of a secret may have been on its way.
 fn mask_log(take masker: Masker) -> List<Int> {
+  spec rules = old masker.rules()
+  proved require rules.has_safe_mask() and masker.tail.stream == []
+
+  // No pattern can be read from the output at any time, even if the run then fails or is stopped.
+  claim before io.write_stdout(bytes) {
+    io.printed() is some(printed) and rules.is_clean(printed + bytes)
+  }
+
+  // It never waits for input while it has text that could be released, or too much that can't.
+  claim before io.read_stdin_chunk() {
+    input = io.read_stdin_chunk.calls.flat_map(call => bytes_of(call.result))
+    io.printed() is some(printed) and rules.is_prompt(input, printed)
+  }
+
+  // In the end, the output is the expected log for the whole input.
+  claim if succeeds {
+    input = io.read_stdin_chunk.calls.flat_map(call => bytes_of(call.result))
+    last io.read_stdin_chunk returned none and io.printed() == rules.log(input, input.size)
+  }
+
   var out = List<u8>()
   loop {
+    invariant masker.rules() == rules and out == [] and io.printed() == masker.tail.written
+    invariant masker.tail.stream
+      == io.read_stdin_chunk.calls.flat_map(call => bytes_of(call.result))
+
     next = io.read_stdin_chunk() catch e { fail Failure.bad_input("can't read the log: {e}") }
     chunk = next else break
     masker.feed(chunk, edit out)
+    proof expected.shows_no_pattern(rules, masker.tail.stream, masker.tail.start)
     write_log(out)
     out.clear()
   }
 
+  proof expected.shows_no_pattern(rules, masker.tail.stream, masker.tail.stream.size)
   counts = masker.finish(edit out)
   write_log(out)
   counts
@@ -87,13 +108,24 @@ fn refuse_to_overwrite_secrets(options: Options) {
 }
 
 fn run(options: Options) {
+  claim mask_log.calls.size <= 1
+  claim before mask_log(masker) {
+    any read_secrets(_) returned listed {
+      forms.are_all_in(masker.rules().patterns, listed)
+        and forms.are_only(masker.rules().patterns, listed)
+    }
+  }
+
+  // The counts are written only after the whole log.
+  claim before write_counts(_, _, _) { mask_log returned _ }
+
   refuse_to_overwrite_secrets(options)
   listed = read_secrets(options.secrets.path())
   if listed.is_empty() {
     io.print_error("logmask: no secrets are listed, so nothing is masked")
   }
 
-  patterns = patterns_for(listed)
+  patterns = forms.patterns_for(listed)
   mask = masks.choose(patterns) else fail Failure.bad_input("every mask could be part of a secret")
   masker = Masker.new(patterns, listed.size, mask)
 

@@ -3,6 +3,7 @@ import codec
 import random
 import unix
 import server/scenarios { CommandResult, becomes_true, read_file, run_command, start_command }
+import ./automaton { Pattern }
 import ./model
 import ./model_forms
 
