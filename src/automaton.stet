@@ -267,10 +267,11 @@ pub fn Automaton.owners_of(self, matched: State) -> [u32] {
 // Whether any pattern occurs in the text.
 pub fn Automaton.occurs_in(self, text: [u8]) -> Bool {
   proved require @is_built()
-  claim result == any end in 1..=text.size { longest_end(@patterns, :whole, text[..end]).size > 0 }
+  claim result == suffixes.has_pattern(@patterns, text)
 
   var state = root
   proof root_is_empty(self)
+  proof suffixes.ends_somewhere(@patterns, text)
   for at, byte in text {
     invariant @prefix(state) == @begun(text[..at])
     invariant every end in 1..=at { longest_end(@patterns, :whole, text[..end]).size == 0 }

@@ -9,6 +9,7 @@ import ./forms
 import ./masker { Masker }
 import ./masks
 import ./secrets { Secret }
+import ./suffixes
 
 // Standard output gets the masked log, and otherwise only the help, or counts that are sent there.
 claim never uses Stdout except [mask_log, cli.read, cli.report, write_counts]
@@ -116,8 +117,14 @@ fn run(options: Options) {
     }
   }
 
-  // The counts are written only after the whole log.
-  claim before write_counts(_, _, _) { mask_log returned _ }
+  // The counts are written only after the whole log, and no name in them has a pattern in it.
+  claim before write_counts(_, names, _) {
+    any mask_log(masker) returned _ {
+      every name in names {
+        name == masker.rules().mask or not suffixes.has_pattern(masker.rules().patterns, name)
+      }
+    }
+  }
 
   refuse_to_overwrite_secrets(options)
   listed = read_secrets(options.secrets.path())

@@ -99,7 +99,11 @@ pub fn Masker.finish(take self, edit out: List<u8>) -> List<Int> {
 }
 
 // Whether a text that has no noise contains a pattern. The text is no part of the stream.
-pub fn Masker.has_pattern_in(self, text: [u8]) -> Bool { @search.patterns.occurs_in(text) }
+pub fn Masker.has_pattern_in(self, text: [u8]) -> Bool {
+  claim result == suffixes.has_pattern(@rules().patterns, text)
+
+  @search.patterns.occurs_in(text)
+}
 
 // Hides the matches that end in the chunk, and returns where the undecided text now starts.
 //

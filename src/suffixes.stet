@@ -30,6 +30,27 @@ pub spec fn is_suffix(word: [u8], text: [u8]) -> Bool {
   word.size <= text.size and text[text.size - word.size..] == word
 }
 
+pub spec fn has_pattern(patterns: [Pattern], text: [u8]) -> Bool {
+  any end in 1..=text.size {
+    any pattern in patterns { is_suffix(pattern.bytes, text[..end]) }
+  }
+}
+
+pub proof fn ends_somewhere(patterns: [Pattern], text: [u8]) {
+  claim has_pattern(patterns, text)
+    == any end in 1..=text.size { longest_end(patterns, :whole, text[..end]).size > 0 }
+
+  prove every end in 1..=text.size {
+    every pattern in patterns {
+      if is_suffix(pattern.bytes, text[..end]) {
+        longest_end(patterns, :whole, text[..end]).size > 0
+      }
+    }
+  } by {
+    none_is_longer(patterns, :whole, text[..end], pattern.bytes)
+  }
+}
+
 pub proof fn none_is_longer(patterns: [Pattern], fit: Fit, text: [u8], word: [u8]) {
   require is_suffix(word, text), fits(patterns, fit, word)
   claim is_suffix(word, longest_end(patterns, fit, text))
