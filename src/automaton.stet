@@ -49,7 +49,6 @@ pub spec fn Automaton.prefix(self, state: State) -> [u8] {
 pub fn Automaton.new(take patterns: List<Pattern>) -> Automaton {
   claim every pattern in old patterns { pattern.bytes.size <= result.longest }
   claim result.longest == 0 or any pattern in old patterns { pattern.bytes.size == result.longest }
-
   claim result.patterns == old patterns and result.is_built()
 
   patterns.sort_by(pattern => pattern.bytes[..])
@@ -67,10 +66,7 @@ pub fn Automaton.new(take patterns: List<Pattern>) -> Automaton {
   // For each state that's yet to be expanded, the range of the patterns that have its prefix.
   var waiting = Deque.of([(0, patterns.size)]), state = root
   while waiting.pop_front() is some((first, end)) {
-    invariant automaton.patterns == old patterns and automaton.is_built_below(state)
     invariant automaton.is_waiting(state, waiting.items(), patterns)
-    invariant state > 0
-      or automaton.nodes.size == 1 and every byte in 0..256 { automaton.from_root[byte] == root }
 
     automaton.expand(state, patterns, first, end, edit waiting)
     state += 1
@@ -112,7 +108,6 @@ fn Automaton.expand(
   prove (at > first) == fits(@patterns, :whole, prefix)
   prove (at < end) == fits(@patterns, :open, prefix)
   proof suffixes.begun_is_enough(@patterns, :whole, prefix[min(1, prefix.size)..])
-  proof suffixes.begun_is_enough(@patterns, :open, prefix[min(1, prefix.size)..])
   node.end_owner = u32(@owners.size)
   node.longest_match = if at > first { state } else { @nodes[node.fallback].longest_match }
   node.open_depth = if at < end { node.depth } else { @nodes[node.fallback].open_depth }
@@ -124,8 +119,6 @@ fn Automaton.expand(
     invariant first <= at <= end
       and (old @nodes).is_prefix_of(@nodes)
       and (old @prefixes).is_prefix_of(@prefixes)
-    invariant @is_built_below(state) and @is_waiting(state + 1, waiting.items(), sorted)
-    invariant @are_children(prefix, node.first_child, @nodes.size)
     invariant every i in first..at {
       @has_child_for(prefix, node.first_child, @nodes.size, sorted[i].bytes)
     }
@@ -185,11 +178,7 @@ fn Automaton.add_child(edit self, parent: State, label: u8) {
   @nodes.push(Node { depth: node.depth + 1, fallback })
   @labels.push(label)
   @prefixes = proof_only(@prefixes + [@prefixes[parent] + [label]])
-  prove every other in 0..@nodes.size - 1 { @is_linked(other) } by {
-    prove (old self).is_linked(other)
-  }
-
-  prove @is_linked(@nodes.size - 1)
+  prove every other in 0..@nodes.size - 1 { @is_linked(other) }
   prove every other in 0..parent { @is_complete(other) } by { prove (old self).is_complete(other) }
 }
 
@@ -204,7 +193,6 @@ pub fn Automaton.next(self, from: State, byte: u8) -> State {
     node = @nodes[state]
     prove @is_linked(state) and @is_complete(state)
     if @labels[node.first_child..node.end_child].find(byte) is some(index) {
-      prove @is_linked(node.first_child + index)
       return node.first_child + u32(index)
     }
 
@@ -213,7 +201,6 @@ pub fn Automaton.next(self, from: State, byte: u8) -> State {
     state = node.fallback
   }
 
-  prove @is_linked(root)
   @from_root[byte]
 }
 
@@ -222,7 +209,6 @@ pub fn Automaton.open_depth(self, state: State) -> Int {
   proved require @is_built()
   claim result == longest_end(@patterns, :open, @prefix(state)).size and result <= @longest
 
-  prove state >= @nodes.size or @is_complete(state)
   @nodes[state].open_depth
 }
 
@@ -232,7 +218,6 @@ pub fn Automaton.longest_match(self, state: State) -> State {
   claim @prefix(result) == longest_end(@patterns, :whole, @prefix(state))
   claim (result == root) == (@prefix(result).size == 0)
 
-  prove state >= @nodes.size or @is_complete(state) and @is_linked(@nodes[state].longest_match)
   @nodes[state].longest_match
 }
 
@@ -242,7 +227,6 @@ pub fn Automaton.shorter_match(self, matched: State) -> State {
   claim @prefix(result) == longest_end(@patterns, :whole, @prefix(matched)[1..])
   claim (result == root) == (@prefix(result).size == 0)
 
-  prove @is_linked(matched)
   proof suffixes.begun_is_enough(@patterns, :whole, @prefix(matched)[1..])
   @longest_match(@nodes[matched].fallback)
 }
@@ -251,7 +235,6 @@ pub fn Automaton.size_of(self, matched: State) -> Int {
   proved require @is_built()
   claim result == @prefix(matched).size and result <= @longest
 
-  prove matched >= @nodes.size or @is_linked(matched)
   @nodes[matched].depth
 }
 
@@ -259,7 +242,6 @@ pub fn Automaton.owners_of(self, matched: State) -> [u32] {
   proved require @is_built()
   claim if fits(@patterns, :whole, @prefix(matched)) { result.size > 0 }
 
-  prove matched >= @nodes.size or @is_complete(matched)
   node = @nodes[matched]
   @owners[node.first_owner..node.end_owner]
 }
@@ -270,7 +252,6 @@ pub fn Automaton.occurs_in(self, text: [u8]) -> Bool {
   claim result == suffixes.has_pattern(@patterns, text)
 
   var state = root
-  proof root_is_empty(self)
   proof suffixes.ends_somewhere(@patterns, text)
   for at, byte in text {
     invariant @prefix(state) == @begun(text[..at])
@@ -278,7 +259,6 @@ pub fn Automaton.occurs_in(self, text: [u8]) -> Bool {
 
     state = @next(state, byte)
     proof suffixes.begun_goes_on(@patterns, text[..at], byte)
-    prove text[..at] + [byte] == text[..at + 1]
     proof suffixes.begun_is_enough(@patterns, :whole, text[..at + 1])
     if @longest_match(state) != root { return true }
   }
@@ -289,6 +269,4 @@ pub fn Automaton.occurs_in(self, text: [u8]) -> Bool {
 pub proof fn root_is_empty(automaton: Automaton) {
   require automaton.is_built()
   claim automaton.prefix(root) == []
-
-  prove automaton.is_linked(root)
 }

@@ -67,23 +67,8 @@ pub fn patterns_for(listed: [Secret]) -> List<Pattern> {
   for owner, secret in listed {
     invariant are_all_in(patterns, listed[..owner]) and are_only(patterns, listed)
 
-    spec before_secret = patterns
-    for i, value in secret.values {
-      invariant before_secret.is_prefix_of(patterns) and are_only(patterns, listed)
-      invariant every j in 0..i { has_forms_of(patterns, secret.values[j]) }
-
-      spec before_value = patterns
+    for value in secret.values {
       patterns.append(of(value).map(bytes => Pattern { bytes, owner: u32(owner) }))
-      prove every k, form in of(value) { patterns[before_value.size + k].bytes == form }
-      prove every j in 0..i { has_forms_of(patterns, secret.values[j]) } by {
-        keeps_forms(before_value, patterns, secret.values[j])
-      }
-    }
-
-    prove every earlier in listed[..owner] {
-      every value in earlier.values { has_forms_of(patterns, value) }
-    } by {
-      keeps_forms(before_secret, patterns, value)
     }
   }
 
@@ -110,9 +95,4 @@ spec fn has_forms_of(patterns: [Pattern], value: List<u8>) -> Bool {
   of(value) returns _ and every form in of(value) {
     any pattern in patterns { pattern.bytes == form }
   }
-}
-
-proof fn keeps_forms(fewer: [Pattern], more: [Pattern], value: List<u8>) {
-  require fewer.is_prefix_of(more), has_forms_of(fewer, value)
-  claim has_forms_of(more, value)
 }

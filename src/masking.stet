@@ -40,15 +40,3 @@ pub proof fn joined_run(stream: [u8], hidden: [Span], mask: [u8], from: Int, to:
   require every at in from..to { is_joined(hidden, at) }
   claim masked(stream, hidden, mask, to) == masked(stream, hidden, mask, from)
 }
-
-// The output depends only on where the masks go, and on the bytes that they don't hide.
-pub proof fn same_output(a: [u8], in_a: [Span], b: [u8], in_b: [Span], mask: [u8], size: Int) {
-  require size <= a.size and size <= b.size
-  require every at in 0..size {
-    is_hidden(in_a, at) == is_hidden(in_b, at)
-      and is_joined(in_a, at) == is_joined(in_b, at)
-      and (is_hidden(in_a, at) or a[at] == b[at])
-  }
-
-  claim masked(a, in_a, mask, size) == masked(b, in_b, mask, size)
-}

@@ -25,10 +25,5 @@ pub proof fn has_grown(patterns: [Pattern], stretch: [u8], size: Int) {
   decreases stretch.size
 
   shorter = stretch[..stretch.size - 1]
-  prove reading(stretch) == reading(shorter).then(stretch[stretch.size - 1])
-  prove could_grow(patterns, shorter)
-  if size < shorter.size {
-    has_grown(patterns, shorter, size)
-    prove shorter[..size] == stretch[..size]
-  }
+  if size < shorter.size { has_grown(patterns, shorter, size) }
 }

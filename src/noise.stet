@@ -67,12 +67,9 @@ pub fn strip(text: [u8]) -> List<u8> {
 
   var kept = List<u8>(), phase = Phase.outside, code_start = 0
   for at, byte in text {
-    invariant kept == reading(text[..at]).kept
     invariant reading(text[..at]).phase == if phase is :closed { :outside } else { phase }
     invariant phase is :outside | :closed or code_start == kept.size - reading(text[..at]).code_size
 
-    proof reads_on(text[..at], byte)
-    prove text[..at] + [byte] == text[..at + 1]
     phase = phase_after(phase, byte)
     if phase is :opened { code_start = kept.size }
     if not is_line_break(byte) { kept.push(byte) }

@@ -40,11 +40,7 @@ pub fn Prefilter.new(patterns: [Pattern]) -> Prefilter {
 
   // Noise may come after any byte, so the shorter prefixes go in too.
   for i, pattern in patterns {
-    invariant filter.width == width and filter.key_mask == (1 << (8 * width)) - 1
-    invariant every j in 0..i { filter.watches_for(patterns[j].bytes) }
-
     for size in 1..width + 1 {
-      invariant filter.width == width and filter.key_mask == (1 << (8 * width)) - 1
       invariant every j in 0..i { filter.watches_for(patterns[j].bytes) }
       invariant every shorter in 1..size { filter.passes(padded(pattern.bytes, shorter)) }
 
@@ -106,8 +102,6 @@ pub simd fn Prefilter.flag(self, text: [u8], edit flags: [u8]) {
 
   // The last few windows reach into the next read, so those positions can't be ruled out.
   for k in at..text.size {
-    invariant every j in 0..k { flags[j] == 1 or @rules_out(text, j) }
-
     flags[k] = if k + window_size <= text.size { @flag_at(text, k) } else { 1 }
   }
 

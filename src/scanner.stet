@@ -60,7 +60,6 @@ pub fn Scanner.new(patterns: Automaton) -> Scanner {
     and result.resumed_at == 0
     and result.position == 0
 
-  proof automaton.root_is_empty(patterns)
   Scanner {
     tracks: [Track { state: root, origin: 0, visible_at_origin: 0 }],
     visible_positions: List.filled(1 << u64(patterns.longest).bit_width(), 0),
@@ -82,10 +81,8 @@ pub fn Scanner.step(edit self, patterns: Automaton, byte: u8, edit found: List<M
   if noise.is_line_break(byte) { return }
 
   for i, track in @tracks {
-    invariant @has_added_matches(patterns, old found, found)
     invariant every j in 0..i { @has_reported(patterns, @tracks[j], found) }
 
-    proof all_end_visibly(patterns, self, track)
     @add_matches(patterns, track, edit found)
   }
 
@@ -141,12 +138,9 @@ fn Scanner.advance(edit self, patterns: Automaton, byte: u8) {
     }
 
     for i in 0..@tracks.size {
-      invariant @tracks.size == (old @tracks).size
       invariant every j in 0..i {
         has_moved(patterns, (old @tracks)[j], @tracks[j], @phase, byte)
       }
-
-      invariant every j in i..@tracks.size { identical(@tracks[j], (old @tracks)[j]) }
 
       edit track = @tracks[i]
       if @phase is :opened { track.before_code = track.state }
@@ -154,7 +148,6 @@ fn Scanner.advance(edit self, patterns: Automaton, byte: u8) {
     }
   }
 
-  proof automaton.root_is_empty(patterns)
   proof advances(patterns, old self, self, byte)
 }
 
@@ -181,13 +174,7 @@ fn Scanner.abandon_code(edit self) {
     and @visible == @positions.size
     and @code_size == 0
 
-  for position in @position - @code_size..@position {
-    invariant is_ring(@visible_positions, @positions, @visible)
-      and @visible == @positions.size - (@position - position)
-
-    @add_visible(position)
-  }
-
+  for position in @position - @code_size..@position { @add_visible(position) }
   @code_size = 0
 }
 
@@ -208,8 +195,6 @@ pub fn Scanner.skip(edit self, patterns: Automaton, skipped: [u8]) {
   @resumed_at = proof_only(@position)
   @seen = proof_only(@seen[..@visible])
   @positions = proof_only(@positions[..@visible])
-  proof automaton.root_is_empty(patterns)
-  prove @word(@tracks[0]) == [] and @catches(@tracks[0], @position)
 }
 
 // The earliest position at which a match that's yet to end could start.
@@ -219,13 +204,7 @@ pub fn Scanner.undecided_from(self, patterns: Automaton) -> Int {
   claim every start in @resumed_at..result { not could_grow(patterns.patterns, @since(start)) }
 
   var earliest = @position
-  for i, track in @tracks {
-    invariant @resumed_at <= earliest <= @position
-      and could_grow(patterns.patterns, @since(earliest))
-    invariant every j in 0..i {
-      earliest <= @start(@tracks[j], @open_size(patterns, @tracks[j]))
-    }
-
+  for track in @tracks {
     proof open_part_could_grow(patterns, self, track)
     earliest = min(earliest, @start_of(track, @open_depth(patterns, track)))
   }
@@ -265,22 +244,13 @@ fn Scanner.add_matches(self, patterns: Automaton, track: Track, edit found: List
     invariant (matched == root) == (patterns.prefix(matched).size == 0)
       and is_suffix(patterns.prefix(matched), word)
     invariant matched == root or fits(patterns.patterns, :whole, patterns.prefix(matched))
-    invariant @has_added_matches(patterns, old found, found)
     invariant patterns.prefix(matched) == longest
       or has_match_by(found, @start(track, longest.size))
 
     size = patterns.size_of(matched)
     start = @start_of(track, size)
-    prove @is_real(track, size) and reading(@since(start)).kept == patterns.prefix(matched)
-    prove is_match(patterns.patterns, @since(start))
     spec earlier = found
-    for i, owner in patterns.owners_of(matched) {
-      invariant earlier.is_prefix_of(found) and found.size == earlier.size + i
-      invariant every j in earlier.size..found.size { found[j].start == start }
-
-      found.push(Match { start, owner })
-    }
-
+    for owner in patterns.owners_of(matched) { found.push(Match { start, owner }) }
     prove found[earlier.size].start == start
     matched = patterns.shorter_match(matched)
   }
@@ -348,7 +318,6 @@ fn Scanner.keep_if_needed(edit self, patterns: Automaton, track: Track, first: P
   // An older track in the same state finds the same matches, and they start no later.
   if patterns.open_depth(track.state) > 0 and @tracks.all(older => older.state != track.state) {
     @tracks.push(track)
-    prove @tracks[@tracks.size - 1] == track
   }
 }
 

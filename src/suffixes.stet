@@ -76,9 +76,5 @@ pub proof fn begun_goes_on(patterns: [Pattern], text: [u8], byte: u8) {
     == longest_end(patterns, :begun, text + [byte])
   decreases text.size
 
-  if text.size > 0 and not fits(patterns, :begun, text) {
-    begun_goes_on(patterns, text[1..], byte)
-    prove not fits(patterns, :begun, text + [byte])
-    prove (text + [byte])[1..] == text[1..] + [byte]
-  }
+  if text.size > 0 and not fits(patterns, :begun, text) { begun_goes_on(patterns, text[1..], byte) }
 }

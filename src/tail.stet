@@ -54,7 +54,6 @@ pub fn Tail.end(self) -> Int { @start + @held.size }
 pub fn Tail.append(edit self, chunk: [u8]) {
   claim @stream == old @stream + chunk
 
-  proof masking.same_output(@stream, @hidden, @stream + chunk, @hidden, @mask, @start)
   @held.extend(chunk)
   @stream = proof_only(@stream + chunk)
 }
@@ -77,7 +76,6 @@ pub fn Tail.hide_uncounted(edit self, span: Span) -> Span {
   proved require @decided <= span.start and span.end <= @stream.size
   claim @hidden == old @hidden + [span]
 
-  proof masking.same_output(@stream, @hidden, @stream, @hidden + [span], @mask, @start)
   @hidden = proof_only(@hidden + [span])
   @spans.cover(span)
 }
@@ -103,7 +101,6 @@ pub fn Tail.release(edit self, undecided_from: Int, edit out: List<u8>) {
       done == @spans.list[i - 1].end and @spans.list[i - 1].start <= undecided_from
     }
 
-    invariant (old out).is_prefix_of(out)
     invariant @written + out[(old out).size..] == masked(@stream, @hidden, @mask, done)
 
     if span.start > undecided_from { break }
@@ -112,7 +109,6 @@ pub fn Tail.release(edit self, undecided_from: Int, edit out: List<u8>) {
       out.extend(@held[done - @start..span.start - @start])
       out.extend(@mask)
       prove is_hidden(@hidden, span.start) and not is_joined(@hidden, span.start)
-      prove @written + out[(old out).size..] == masked(@stream, @hidden, @mask, span.start + 1)
     }
 
     proof masking.joined_run(@stream, @hidden, @mask, max(done, span.start + 1), span.end)

@@ -113,14 +113,6 @@ proof fn range_is_in_order(
       byte_or_end(sorted[i], depth) <= byte_or_end(sorted[j], depth)
     }
   }
-
-  prove every j in first..end {
-    every i in first..j {
-      byte_or_end(sorted[i], depth) <= byte_or_end(sorted[j], depth)
-    }
-  } by {
-    less_past(sorted[j].bytes, sorted[i].bytes, depth)
-  }
 }
 
 // A child's fallback is one step on from its parent's.
@@ -128,7 +120,4 @@ proof fn falls_back(patterns: [Pattern], prefix: [u8], byte: u8) {
   require prefix.size > 0
   claim longest_end(patterns, :begun, longest_end(patterns, :begun, prefix[1..]) + [byte])
     == longest_end(patterns, :begun, (prefix + [byte])[1..])
-
-  suffixes.begun_goes_on(patterns, prefix[1..], byte)
-  prove (prefix + [byte])[1..] == prefix[1..] + [byte]
 }

@@ -34,7 +34,6 @@ proof fn log_has_no_match(rules: Rules, input: [u8], size: Int) {
   log_has_no_match(rules, input, at)
   before = rules.log(input, at)
   if not rules.hides(input, at, at) {
-    prove is_suffix(input[size - run..size], before + [input[at]])
     prove every start in log.size - run..log.size {
       not is_match(rules.patterns, log[start..])
     } by {
@@ -42,9 +41,7 @@ proof fn log_has_no_match(rules: Rules, input: [u8], size: Int) {
     }
 
     adds_byte(rules, before, input[at], log.size - run)
-  } else if rules.hides(input, at - 1, at) {
-    prove rules.hides(input, at - 1, at - 1)
-  } else {
+  } else if rules.hides(input, at - 1, at) {} else {
     adds_mask(rules, before)
   }
 }
@@ -58,21 +55,6 @@ proof fn adds_byte(rules: Rules, before: [u8], byte: u8, run_start: Int) {
   require every start in run_start..text.size { not is_match(rules.patterns, text[start..]) }
 
   claim rules.has_no_match(text) and rules.cannot_grow_before(text, run_start)
-
-  prove every start in 0..run_start {
-    not is_match(rules.patterns, text[start..]) and not could_grow(rules.patterns, text[start..])
-  } by {
-    prove text[start..][..before.size - start] == before[start..]
-    if is_match(rules.patterns, text[start..]) or could_grow(rules.patterns, text[start..]) {
-      matching.has_grown(rules.patterns, text[start..], before.size - start)
-    }
-  }
-
-  prove every end in 0..=text.size {
-    every start in 0..=end { not is_match(rules.patterns, text[start..end]) }
-  } by {
-    prove text[start..end] == if end < text.size { before[start..end] } else { text[start..] }
-  }
 }
 
 proof fn adds_mask(rules: Rules, before: [u8]) {
@@ -90,15 +72,8 @@ proof fn adds_mask(rules: Rules, before: [u8]) {
   } by {
     lead = before[min(start, before.size)..]
     from = max(start - before.size, 0)
-    prove text[start..end] == lead + rules.mask[from..end - before.size]
     ends_in_mask(rules, lead, from, end - before.size)
   }
-
-  prove every end in 0..=before.size {
-    every start in 0..=end { text[start..end] == before[start..end] }
-  }
-
-  prove every start in 0..text.size { text[start..] == text[start..text.size] }
 }
 
 proof fn ends_in_mask(rules: Rules, lead: [u8], from: Int, to: Int) {
@@ -113,12 +88,7 @@ proof fn ends_in_mask(rules: Rules, lead: [u8], from: Int, to: Int) {
   } by {
     shift = reading(lead).kept.size - from
     masks.never_agrees(rules.mask, rules.patterns, pattern, shift)
-    prove every i in max(shift, 0)..kept.size {
-      pattern.bytes[i] == kept[i] and kept[i] == rules.mask[i - shift]
-    }
   }
-
-  prove reading(lead + rules.mask[from..to]).firm() == kept
 }
 
 proof fn mask_is_kept(mask: [u8], lead: [u8], from: Int, to: Int) {
@@ -127,13 +97,7 @@ proof fn mask_is_kept(mask: [u8], lead: [u8], from: Int, to: Int) {
   claim from == to or reading(lead + mask[from..to]).code_size == 0
   decreases to
 
-  if from < to {
-    mask_is_kept(mask, lead, from, to - 1)
-    noise.reads_on(lead + mask[from..to - 1], mask[to - 1])
-    prove lead + mask[from..to - 1] + [mask[to - 1]] == lead + mask[from..to]
-  } else {
-    prove lead + mask[from..to] == lead
-  }
+  if from < to { mask_is_kept(mask, lead, from, to - 1) }
 }
 
 // A stretch that reads as a pattern is a match once the noise around it is trimmed.
@@ -159,12 +123,9 @@ proof fn trims(rules: Rules, text: [u8], start: Int, end: Int) {
   if reading(stretch).starts_with_noise {
     size = noise.leading_size(stretch)
     noise.reads_apart(stretch[..size], stretch[size..])
-    prove stretch[..size] + stretch[size..] == stretch
-      and stretch[size..] == text[start + size..end]
     trims(rules, text, start + size, end)
   } else if reading(stretch).ends_with_noise {
     size = noise.trailing_size(stretch)
-    prove stretch[..stretch.size - size] == text[start..end - size]
     trims(rules, text, start, end - size)
   }
 }

@@ -57,19 +57,6 @@ proof fn stays_over(rules: Rules, stream: [u8], start: Int, position: Int) {
   require 0 <= start < position <= stream.size,
     not could_grow(rules.patterns, stream[start..position])
   claim is_over(rules, stream, start, position)
-
-  prove every end in position + 1..=stream.size {
-    not could_grow(rules.patterns, stream[start..end])
-      and not is_match(rules.patterns, stream[start..end])
-  } by {
-    if could_grow(rules.patterns, stream[start..end])
-        or is_match(rules.patterns, stream[start..end]) {
-      matching.has_grown(rules.patterns, stream[start..end], position - start)
-      prove stream[start..end][..position - start] == stream[start..position]
-    }
-  }
-
-  prove stream[start..stream.size] == stream[start..]
 }
 
 proof fn resumes(
@@ -86,7 +73,6 @@ proof fn resumes(
   claim search.has_done(rules, stream, hidden, undecided)
 
   prove every start in 0..search.scanner.resumed_at { is_over(rules, stream, start, was.size) } by {
-    prove is_over(rules, was, start, was.size) and stream[start..was.size] == was[start..]
     stays_over(rules, stream, start, was.size)
   }
 }
@@ -99,10 +85,7 @@ proof fn reads_as_it_is(text: [u8]) {
       and (reading(text).code_size == 0 or reading(text).code_size == text.size)
   decreases text.size
 
-  if text.size > 0 {
-    reads_as_it_is(text[..text.size - 1])
-    prove reading(text) == reading(text[..text.size - 1]).then(text[text.size - 1])
-  }
+  if text.size > 0 { reads_as_it_is(text[..text.size - 1]) }
 }
 
 // The prefilter flags the start of all that has to be hidden, and of all that could still grow.
@@ -116,9 +99,7 @@ proof fn is_flagged(rules: Rules, text: [u8], start: Int, end: Int) {
   stretch = text[start..end]
   size = 1 + (stretch[1..].find_where(byte => noise.can_begin_with(byte)) else stretch.size - 1)
   plain = stretch[..size]
-  prove every i in 1..size { not noise.can_begin_with(plain[i]) } by {
-    prove plain[i] == stretch[1..][i - 1]
-  }
+  prove every i in 1..size { not noise.can_begin_with(plain[i]) }
 
   reads_as_it_is(plain)
   if size < stretch.size {
@@ -128,17 +109,9 @@ proof fn is_flagged(rules: Rules, text: [u8], start: Int, end: Int) {
   }
 
   prove reading(plain).kept == plain
-  prove reading(plain).firm() == plain or reading(plain).firm().size == 0
   is_whole = size == stretch.size and is_match(rules.patterns, stretch)
   prove suffixes.fits(rules.patterns, if is_whole { :whole } else { :open }, plain)
   prove is_whole or start + size == text.size or noise.can_begin_with(text[start + size])
-  prove every pattern in rules.patterns {
-    if plain.is_prefix_of(pattern.bytes) and (not is_whole or pattern.bytes.size == size) {
-      may_start(text, start, pattern.bytes)
-    }
-  } by {
-    prove appears_at(text, pattern.bytes[..size], start)
-  }
 }
 
 spec fn is_unflagged(rules: Rules, text: [u8], at: Int) -> Bool {
@@ -155,14 +128,11 @@ proof fn unflagged_is_over(rules: Rules, stream: [u8], base: Int, start: Int) {
     not rules.must_hide(stream[start..end])
       and (end < stream.size or not could_grow(rules.patterns, stream[start..end]))
   } by {
-    prove stream[base..][start - base..end - base] == stream[start..end]
     if rules.must_hide(stream[start..end])
         or end == stream.size and could_grow(rules.patterns, stream[start..end]) {
       is_flagged(rules, stream[base..], start - base, end - base)
     }
   }
-
-  prove stream[start..stream.size] == stream[start..]
 }
 
 proof fn skips(
@@ -191,30 +161,10 @@ proof fn skips(
       and (start < position or not rules.must_hide(stream[start..start + 1]))
   } by {
     if start >= undecided {
-      prove is_unflagged(rules, stream[base..], start - base)
       unflagged_is_over(rules, stream, base, start)
     } else if start >= was.scanner.resumed_at {
-      prove was.scanner.since(start) == stream[start..position]
       stays_over(rules, stream, start, position)
     }
-  }
-
-  prove every start in 0..to { is_over(rules, stream, start, to) } by {
-    prove is_over(rules, stream, start, max(position, start + 1))
-  }
-
-  prove every end in 1..=to {
-    every start in 0..end {
-      not rules.must_hide(stream[..to][start..end]) or is_covered(hidden, start, end)
-    }
-  } by {
-    prove stream[..to][start..end] == stream[start..end]
-    prove is_over(rules, stream, start, max(position, start + 1))
-    if end <= position { prove was.scanner.text[start..end] == stream[start..end] }
-  }
-
-  prove every span in hidden {
-    stream[..to][span.start..span.end] == was.scanner.text[span.start..span.end]
   }
 }
 
@@ -230,16 +180,6 @@ proof fn nothing_goes_back(rules: Rules, was: Search, now: Scanner, undecided: I
   claim every start in was.scanner.resumed_at..undecided {
     not could_grow(rules.patterns, now.since(start))
       and not is_match(rules.patterns, now.since(start))
-  }
-
-  prove every start in was.scanner.resumed_at..undecided {
-    not could_grow(rules.patterns, now.since(start))
-      and not is_match(rules.patterns, now.since(start))
-  } by {
-    prove now.since(start)[..was.scanner.position - start] == was.scanner.since(start)
-    if could_grow(rules.patterns, now.since(start)) or is_match(rules.patterns, now.since(start)) {
-      matching.has_grown(rules.patterns, now.since(start), was.scanner.position - start)
-    }
   }
 }
 
@@ -279,33 +219,10 @@ proof fn steps(
   claim now.has_done(rules, stream, hidden, next)
 
   text = now.scanner.text
-  prove every start in 0..now.scanner.resumed_at { is_over(rules, stream, start, to) } by {
-    prove is_over(rules, stream, start, to - 1)
-  }
 
   prove every end in 1..=to {
     every start in 0..end {
       not rules.must_hide(text[start..end]) or is_covered(hidden, start, end)
-    }
-  } by {
-    if end < to {
-      prove text[start..end] == was.scanner.text[start..end]
-      prove not is_covered(were_hidden, start, end) or is_covered(hidden, start, end)
-    } else if start < now.scanner.resumed_at {
-      prove is_over(rules, stream, start, to - 1) and text[start..end] == stream[start..end]
-    } else {
-      prove text[start..end] == now.scanner.since(start)
-    }
-  }
-
-  prove every i, span in hidden {
-    0 <= span.start and span.end <= to and rules.must_hide(text[span.start..span.end])
-  } by {
-    if i < were_hidden.size {
-      prove were_hidden[i] == span
-        and text[span.start..span.end] == was.scanner.text[span.start..span.end]
-    } else {
-      prove text[span.start..span.end] == text[span.start..]
     }
   }
 }

@@ -3,8 +3,6 @@ part of noise
 
 pub proof fn reads_on(text: [u8], byte: u8) {
   claim reading(text + [byte]) == reading(text).then(byte)
-
-  prove (text + [byte])[..text.size] == text
 }
 
 // Noise as README.md describes it, without the table of phases.
@@ -49,8 +47,6 @@ pub proof fn reads_apart(before: [u8], after: [u8]) {
   if after.last() is some(last) {
     rest = after[..after.size - 1]
     reads_apart(before, rest)
-    reads_on(before + rest, last)
-    prove before + rest + [last] == before + after
   }
 }
 
@@ -85,12 +81,8 @@ proof fn firm_is_before_code(text: [u8]) {
   claim reading(text).firm() == reading(text[..text.size - reading(text).code_size]).kept
   decreases text.size
 
-  prove text[..text.size] == text
-
   if text.size > 0 {
     shorter = text[..text.size - 1]
     firm_is_before_code(shorter)
-    prove shorter[..shorter.size - reading(shorter).code_size]
-      == text[..shorter.size - reading(shorter).code_size]
   }
 }

@@ -51,8 +51,6 @@ proof fn misses_nothing(filter: Prefilter, text: [u8], at: Int, pattern: [u8]) {
         filter.width,
         filter.key_mask,
       )
-      prove padded(pattern, kept)
-        == cut_window(text[at], text[at + 1], text[at + 2], text[at + 3], kept)
     }
   }
 }

@@ -49,11 +49,6 @@ spec fn is_ring(ring: [Int], items: [Int], count: Int) -> Bool {
     and every i in max(count - ring.size, 0)..count { ring[i & (ring.size - 1)] == items[i] }
 }
 
-proof fn slots_differ(size: Size, i: Int, j: Int) {
-  require size > 0, size & (size - 1) == 0, 0 <= i < j < i + size
-  claim i & (size - 1) != j & (size - 1) by bits
-}
-
 proof fn ring_keeps_latest(ring: [Int], items: [Int], count: Int) {
   require is_ring(ring, items, count), count < items.size, count < 1 << 63, ring.size <= 1 << 56
   claim ring.size > 0
@@ -61,8 +56,6 @@ proof fn ring_keeps_latest(ring: [Int], items: [Int], count: Int) {
 
   prove every i in max(count - ring.size + 1, 0)..count {
     i & (ring.size - 1) != count & (ring.size - 1)
-  } by {
-    slots_differ(ring.size, i, count)
   }
 }
 
@@ -191,9 +184,6 @@ proof fn reading_moves(patterns: Automaton, was: Scanner, now: Scanner, byte: u8
   }
 
   prove was.is_in_step(start)
-  prove now.since(start) == was.since(start) + [byte]
-
-  noise.reads_on(was.since(start), byte)
 }
 
 spec fn is_same_reader(a: Track, b: Track) -> Bool {
@@ -230,15 +220,11 @@ proof fn track_moves(
   word_moves(patterns, was, now, byte, before, after)
   suffixes.begun_goes_on(patterns.patterns, word, byte)
   prove now.is_placed(after)
-  prove now.has_states(patterns, after)
   prove every count in 1..=now.word(after).size { now.is_real(after, count) } by {
     if count > growth {
       prove was.is_real(before, count - growth)
       prove now.start(after, count) == was.start(before, count - growth)
-      prove was.start(before, count - growth) <= was.position - (count - growth)
       reading_moves(patterns, was, now, byte, was.start(before, count - growth))
-    } else {
-      reading_moves(patterns, was, now, byte, was.position)
     }
   }
 }
@@ -284,13 +270,8 @@ proof fn stays_caught(patterns: Automaton, was: Scanner, now: Scanner, byte: u8,
 
   reading_moves(patterns, was, now, byte, start)
   matching.has_grown(patterns.patterns, now.since(start), was.since(start).size)
-  prove now.since(start)[..was.since(start).size] == was.since(start)
-  prove was.is_caught(start)
   prove every i in 0..was.tracks.size {
     if was.catches(was.tracks[i], start) { now.catches(now.tracks[i], start) }
-  } by {
-    prove was.is_track(patterns, was.tracks[i])
-    word_moves(patterns, was, now, byte, was.tracks[i], now.tracks[i])
   }
 }
 
@@ -328,23 +309,6 @@ proof fn tracks_move(patterns: Automaton, was: Scanner, now: Scanner, byte: u8) 
   } by {
     stays_caught(patterns, was, now, byte, start)
   }
-
-  prove every start in now.resumed_at..now.position { now.is_in_step(start) } by {
-    reading_moves(patterns, was, now, byte, start)
-  }
-
-  prove now.is_in_step(now.position) and now.catches(now.tracks[0], now.position)
-}
-
-proof fn starts_in_order(
-  patterns: Automaton,
-  scanner: Scanner,
-  track: Track,
-  fewer: Int,
-  more: Int,
-) {
-  require scanner.has_positions(patterns), scanner.is_placed(track), 0 <= fewer <= more
-  claim scanner.start(track, more) <= scanner.start(track, fewer) <= scanner.position - fewer
 }
 
 // The longest end of a track's word that fits is what its state says, and no other is longer.
@@ -356,7 +320,6 @@ proof fn state_knows(patterns: Automaton, state: State, word: [u8], fit: Fit, en
     is_suffix(end, longest_end(patterns.patterns, fit, word))
   }
 
-  suffixes.begun_is_enough(patterns.patterns, fit, word)
   if is_suffix(end, word) and fits(patterns.patterns, fit, end) {
     suffixes.none_is_longer(patterns.patterns, fit, word, end)
   }
@@ -384,21 +347,6 @@ proof fn open_part_could_grow(patterns: Automaton, scanner: Scanner, track: Trac
     patterns.patterns,
     scanner.since(scanner.start(track, scanner.open_size(patterns, track))),
   )
-
-  count = scanner.open_size(patterns, track)
-  start = scanner.start(track, count)
-  word = scanner.word(track)
-  if count > 0 {
-    prove scanner.is_real(track, count) and scanner.is_in_step(start)
-    starts_in_order(patterns, scanner, track, count, count)
-    seen = reading(scanner.since(start))
-    if count == longest_end(patterns.patterns, :open, word).size {
-      prove seen.kept == longest_end(patterns.patterns, :open, word)
-    } else {
-      prove seen.firm()
-        == longest_end(patterns.patterns, :open, word[..word.size - scanner.code_size])
-    }
-  }
 }
 
 proof fn open_part_is_earliest(patterns: Automaton, scanner: Scanner, track: Track, start: Int) {
@@ -413,17 +361,7 @@ proof fn open_part_is_earliest(patterns: Automaton, scanner: Scanner, track: Tra
   prove scanner.is_in_step(start)
   if fits(patterns.patterns, :open, seen.kept) {
     suffixes.none_is_longer(patterns.patterns, :open, word, seen.kept)
-  } else if seen.kept.size > 0 {
-    prove seen.code_size == scanner.code_size
-    suffixes.none_is_longer(
-      patterns.patterns,
-      :open,
-      word[..word.size - scanner.code_size],
-      seen.firm(),
-    )
-  }
-
-  starts_in_order(patterns, scanner, track, seen.kept.size, scanner.open_size(patterns, track))
+  } else if seen.kept.size > 0 {}
 }
 
 // The first track catches all that a spent one does.
@@ -435,7 +373,6 @@ proof fn is_not_needed(patterns: Automaton, scanner: Scanner, track: Track, star
   claim scanner.catches(scanner.tracks[0], start)
 
   open_part_is_earliest(patterns, scanner, track, start)
-  prove is_suffix(reading(scanner.since(start)).kept, scanner.seen[track.visible_at_origin..])
 }
 
 spec fn Scanner.is_plain_from(self, first: Int) -> Bool {
@@ -452,33 +389,6 @@ proof fn begins_inside(patterns: Automaton, scanner: Scanner, track: Track, firs
   require track.origin == scanner.position, track.visible_at_origin == scanner.visible
   claim scanner.is_track(patterns, track) and scanner.ends_visibly(track)
   claim every start in first..=scanner.position { scanner.catches(track, start) }
-
-  prove scanner.word(track) == track.head
-  prove every count in 1..=track.head.size { scanner.is_real(track, count) } by {
-    prove scanner.start(track, count) == scanner.position - count
-  }
-}
-
-// What a track has just caught, another in the same state has too.
-proof fn same_state_catches(
-  patterns: Automaton,
-  scanner: Scanner,
-  newer: Track,
-  older: Track,
-  start: Int,
-) {
-  require scanner.has_positions(patterns),
-    scanner.is_track(patterns, older),
-    scanner.is_track(patterns, newer)
-  require older.state == newer.state, scanner.catches(newer, start)
-  require fits(patterns.patterns, :open, scanner.since(start)),
-    reading(scanner.since(start)).kept == scanner.since(start)
-  require scanner.since(start).size == scanner.position - start
-  claim scanner.catches(older, start)
-
-  state_knows(patterns, newer.state, scanner.word(newer), :open, scanner.since(start))
-  state_knows(patterns, older.state, scanner.word(older), :open, [])
-  starts_in_order(patterns, scanner, older, scanner.since(start).size, scanner.since(start).size)
 }
 
 spec fn Scanner.ends_visibly(self, track: Track) -> Bool {
@@ -542,7 +452,6 @@ proof fn closes(patterns: Automaton, was: Scanner, now: Scanner, byte: u8) {
     == longest_end(patterns.patterns, :begun, now.since(first))
 
   suffixes.begun_goes_on(patterns.patterns, was.since(first), byte)
-  prove now.since(first) == was.since(first) + [byte]
   tracks_move(patterns, was, now, byte)
   prove every start in now.resumed_at..first { reading(now.since(start)).ends_with_noise } by {
     reading_moves(patterns, was, now, byte, start)
@@ -550,18 +459,6 @@ proof fn closes(patterns: Automaton, was: Scanner, now: Scanner, byte: u8) {
 
   prove every start in first..now.position { is_plain(now.since(start)) } by {
     reading_moves(patterns, was, now, byte, start)
-  }
-}
-
-proof fn all_end_visibly(patterns: Automaton, scanner: Scanner, track: Track) {
-  require scanner.is_track(patterns, track), scanner.all_end_alike()
-  require not reading(scanner.since(scanner.position - 1)).ends_with_noise
-  claim scanner.ends_visibly(track)
-
-  prove every count in 1..=scanner.word(track).size {
-    not reading(scanner.since(scanner.start(track, count))).ends_with_noise
-  } by {
-    prove scanner.is_real(track, count)
   }
 }
 
@@ -602,7 +499,6 @@ proof fn longest_is_enough(patterns: Automaton, scanner: Scanner, track: Track, 
   } by {
     kept = reading(scanner.since(start)).kept
     suffixes.none_is_longer(patterns.patterns, :whole, scanner.word(track), kept)
-    starts_in_order(patterns, scanner, track, kept.size, size)
   }
 }
 
@@ -624,11 +520,6 @@ proof fn is_kept_somewhere(patterns: Automaton, scanner: Scanner, track: Track, 
   } by {
     prove scanner.is_in_step(start) and reading(scanner.since(start)).firm() == scanner.since(start)
     state_knows(patterns, track.state, scanner.word(track), :open, scanner.since(start))
-    prove every older in scanner.tracks {
-      if older.state == track.state { scanner.catches(older, start) }
-    } by {
-      same_state_catches(patterns, scanner, track, older, start)
-    }
   }
 }
 
@@ -663,8 +554,4 @@ proof fn drops_spent(patterns: Automaton, was: Scanner, now: Scanner, spent: Int
   prove every track in now.tracks { now.is_track(patterns, track) } by {
     prove was.tracks.has(track) and was.is_track(patterns, track)
   }
-
-  prove now.has_tracks(patterns)
-  prove now.has_positions(patterns)
-  prove now.has_phase(patterns)
 }
