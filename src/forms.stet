@@ -50,8 +50,18 @@ fn entity(byte: u8) -> List<u8> {
 // Returns each distinct form once. The scanner steps over a secret's own line breaks and color
 // codes as it does over any others, so the forms leave them out.
 pub fn of(secret: [u8]) -> List<List<u8>> {
+  // The secret as it is always has a form. How the others are spelled is left to the tests.
+  claim noise.reading(secret).kept == []
+    or any form in result { form == noise.reading(secret).kept }
+
   var forms = List<List<u8>>()
-  for form in Escaping.all.map(escaping => escape(escaping, secret)) + sixbit.forms(secret) {
+  spelled = Escaping.all.map(escaping => escape(escaping, secret)) + sixbit.forms(secret)
+  prove spelled[0] == secret
+  for i, form in spelled {
+    invariant i == 0
+      or noise.reading(secret).kept == []
+      or forms.size > 0 and forms[0] == noise.reading(secret).kept
+
     visible = noise.strip(form)
     if not visible.is_empty() { forms.push_unique(visible) }
   }
