@@ -23,6 +23,7 @@ test "a match steps over noise, and leaves out the noise around it" {
 
 test "a code that's never finished is ordinary text" {
   expect scan("a-", "a^[3-").matches == []
+  expect scan("ab", "a^[3\n1mb").matches == []  // See the open questions in NOTES.md.
   expect scan("a^[3-", "a\n^[3^[m-").matches == [(0, 9)]
 }
 
