@@ -146,15 +146,12 @@ fn Automaton.expand(
   }
 
   node.end_child = u32(@nodes.size)
-  spec unfinished = self
   prove every pattern in @patterns {
     @has_child_for(prefix, node.first_child, node.end_child, pattern.bytes)
   }
 
   prove state > 0 or every byte in 0..256 { @stands_for(@from_root[byte], @begun([u8(byte)])) }
   @nodes[state] = node
-  prove every other in 0..@nodes.size { @is_linked(other) } by { prove unfinished.is_linked(other) }
-  prove every other in 0..state { @is_complete(other) } by { prove unfinished.is_complete(other) }
   prove @is_complete(state)
 }
 
@@ -167,7 +164,6 @@ fn Automaton.add_child(edit self, parent: State, label: u8) {
   claim if parent == root and (old self).is_root_table_so_far() { @is_root_table_so_far() }
 
   node = @nodes[parent]
-  prove @is_linked(parent)
   fallback = if parent == root { root } else { @next(node.fallback, label) }
   if parent == root {
     @from_root[label] = u32(@nodes.size)
@@ -178,7 +174,6 @@ fn Automaton.add_child(edit self, parent: State, label: u8) {
   @nodes.push(Node { depth: node.depth + 1, fallback })
   @labels.push(label)
   @prefixes = proof_only(@prefixes + [@prefixes[parent] + [label]])
-  prove every other in 0..@nodes.size - 1 { @is_linked(other) }
   prove every other in 0..parent { @is_complete(other) } by { prove (old self).is_complete(other) }
 }
 

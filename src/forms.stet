@@ -56,7 +56,6 @@ pub fn of(secret: [u8]) -> List<List<u8>> {
 
   var forms = List<List<u8>>()
   spelled = Escaping.all.map(escaping => escape(escaping, secret)) + sixbit.forms(secret)
-  prove spelled[0] == secret
   for i, form in spelled {
     invariant i == 0
       or noise.reading(secret).kept == []

@@ -129,9 +129,11 @@ fn Search.scan(edit self, chunk: [u8], max_tail: Size, edit tail: Tail) -> Int {
   var at = 0, undecided = tail.decided - base, flagged = -1
   while at < chunk.size {
     invariant @scanner.position == base + at and 0 <= at <= chunk.size and flagged <= chunk.size
-    invariant tail.would_release(base + undecided, base + at - max_tail)
     invariant (flagged < 0 or undecided >= 0)
       and every k in max(undecided, 0)..flagged { @flags[k] != 1 }
+
+    // This is why the tail is bounded: it would be if the chunk ended here.
+    invariant tail.would_release(base + undecided, base + at - max_tail)
 
     if flagged < undecided {
       flagged = undecided + @flags[undecided..chunk.size].find_or_end(1)

@@ -220,7 +220,6 @@ inline fn Scanner.open_depth(self, patterns: Automaton, track: Track) -> Int {
 
   spec word = @word(track)
   proof state_knows(patterns, track.state, word, :open, [])
-  prove word[..word.size] == word
   var depth = patterns.open_depth(track.state)
   if @code_size > 0 {
     proof state_knows(patterns, track.before_code, word[..word.size - @code_size], :open, [])

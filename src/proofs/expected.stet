@@ -41,7 +41,7 @@ proof fn log_has_no_match(rules: Rules, input: [u8], size: Int) {
     }
 
     adds_byte(rules, before, input[at], log.size - run)
-  } else if rules.hides(input, at - 1, at) {} else {
+  } else if not rules.hides(input, at - 1, at) {
     adds_mask(rules, before)
   }
 }

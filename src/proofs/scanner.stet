@@ -358,10 +358,9 @@ proof fn open_part_is_earliest(patterns: Automaton, scanner: Scanner, track: Tra
 
   seen = reading(scanner.since(start))
   word = scanner.word(track)
-  prove scanner.is_in_step(start)
   if fits(patterns.patterns, :open, seen.kept) {
     suffixes.none_is_longer(patterns.patterns, :open, word, seen.kept)
-  } else if seen.kept.size > 0 {}
+  }
 }
 
 // The first track catches all that a spent one does.
@@ -456,10 +455,6 @@ proof fn closes(patterns: Automaton, was: Scanner, now: Scanner, byte: u8) {
   prove every start in now.resumed_at..first { reading(now.since(start)).ends_with_noise } by {
     reading_moves(patterns, was, now, byte, start)
   }
-
-  prove every start in first..now.position { is_plain(now.since(start)) } by {
-    reading_moves(patterns, was, now, byte, start)
-  }
 }
 
 proof fn none_grows_earlier(patterns: Automaton, scanner: Scanner, earliest: Int) {
@@ -545,10 +540,6 @@ proof fn drops_spent(patterns: Automaton, was: Scanner, now: Scanner, spent: Int
     }
   } by {
     if i == spent { is_not_needed(patterns, was, was.tracks[i], start) }
-    prove now.catches(
-      now.tracks[if i == spent { 0 } else if i == now.tracks.size { spent } else { i }],
-      start,
-    )
   }
 
   prove every track in now.tracks { now.is_track(patterns, track) } by {
