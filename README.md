@@ -55,7 +55,7 @@ Also proved:
 - The range of base64 digits that's taken as a secret's own is exactly those whose six bits all come from it.
 - No list of secrets can crash its parser.
 
-The first five are claims on `mask_log` and `run` in src/main.stet. To check what they say, read src/expected.stet, src/matching.stet and `reading` in src/noise.stet. The files in src/proofs/ only have the reasons.
+The six are claims on `mask_log` and `run` in src/main.stet, and the size of the bound is one on `Masker.new`. To check what they say, read src/expected.stet, src/matching.stet and `reading` in src/noise.stet. The files in src/proofs/ only have the reasons.
 
 Where the proofs stop:
 - "A form" is whatever `forms.of` returns for a value that the parser read. That always includes the verbatim form. How the others are spelled is only tested, for every byte, against a model of the table above and against Python's encoders. Reading the values from the list is only tested too.
