@@ -19,11 +19,11 @@ test "a match steps over noise, and leaves out the noise around it" {
   expect scan("abc", "xabcx").matches == [(1, 4)]
   expect scan("abc", "\na\r\nb\nc\n").matches == [(1, 7)]
   expect scan("abc", "^[1ma^[0m^[Kb^(Bc^[m").matches == [(4, 17)]
+  expect scan("ab", "a^[3\n1mb").matches == [(0, 8)]
 }
 
 test "a code that's never finished is ordinary text" {
   expect scan("a-", "a^[3-").matches == []
-  expect scan("ab", "a^[3\n1mb").matches == []  // See the open questions in NOTES.md.
   expect scan("a^[3-", "a\n^[3^[m-").matches == [(0, 9)]
 }
 
