@@ -73,7 +73,8 @@ fn random_patterns(edit rng: random.Rng) -> List<List<u8>> {
   })
 }
 
-// Whole and partial copies of the patterns, with noise in them and stray bytes between them.
+// Whole and partial copies of the patterns, with noise in them and stray bytes between them. Half
+// of the texts are then wrapped, with no regard for their codes.
 fn random_text(edit rng: random.Rng, patterns: [List<u8>], size: Int) -> List<u8> {
   var text = List<u8>()
   while text.size < size {
@@ -87,7 +88,7 @@ fn random_text(edit rng: random.Rng, patterns: [List<u8>], size: Int) -> List<u8
     while rng.below(2) == 0 { text.extend(pick(edit rng, pieces)) }
   }
 
-  text
+  if rng.below(2) == 0 { text } else { text.chunks(1 + rng.below(9)).list().join("\n") }
 }
 
 test "agrees with the model after every read" (seed: u32) {

@@ -9,12 +9,15 @@ fn code_size(text: [u8]) -> Int {
   if end < text.size and text[end].is_letter() { end + 1 } else { 0 }
 }
 
-// What's left without color codes and line breaks.
-pub fn visible(text: [u8]) -> List<u8> {
+fn unwrapped(text: [u8]) -> List<u8> { text.filter(byte => byte != '\r' and byte != '\n') }
+
+// What's left without line breaks, and then without color codes.
+pub fn visible(wrapped: [u8]) -> List<u8> {
+  text = unwrapped(wrapped)
   var kept = List<u8>(), at = 0
   while at < text.size {
     size = code_size(text[at..])
-    if size == 0 and text[at] != '\r' and text[at] != '\n' { kept.push(text[at]) }
+    if size == 0 { kept.push(text[at]) }
     at += max(size, 1)
   }
 
@@ -36,7 +39,7 @@ fn is_partial_match(text: [u8], patterns: [List<u8>]) -> Bool {
 }
 
 fn starts_visibly(text: [u8]) -> Bool {
-  code_size(text) == 0 and text[0] != '\r' and text[0] != '\n'
+  not unwrapped(text[..1]).is_empty() and code_size(unwrapped(text)) == 0
 }
 
 // Only saves time, since a match's first byte is its pattern's.

@@ -5,11 +5,28 @@ pub proof fn reads_on(text: [u8], byte: u8) {
   claim reading(text + [byte]) == reading(text).then(byte)
 }
 
-// Noise as README.md describes it, without the table of phases.
-spec fn is_noise(text: [u8]) -> Bool {
-  text == ['\n']
-    or text == ['\r']
-    or text == [0x1b, '(', 'B']
+// A text reads the same wherever it's wrapped, even inside a color code.
+pub proof fn line_break_changes_nothing(before: [u8], byte: u8, after: [u8]) {
+  require byte is '\n' | '\r'
+
+  spec wrapped = reading(before + [byte] + after)
+  spec whole = reading(before + after)
+  claim wrapped.kept == whole.kept
+  claim wrapped.phase == whole.phase and wrapped.code_size == whole.code_size
+
+  decreases after.size
+
+  if after.last() is some(last) {
+    rest = after[..after.size - 1]
+    line_break_changes_nothing(before, byte, rest)
+    reads_on(before + [byte] + rest, last)
+    reads_on(before + rest, last)
+  }
+}
+
+// A color code as README.md describes it, without the table of phases.
+spec fn is_code(text: [u8]) -> Bool {
+  text == [0x1b, '(', 'B']
     or text.size >= 3
       and text[0] == 0x1b
       and text[1] == '['
@@ -17,9 +34,9 @@ spec fn is_noise(text: [u8]) -> Bool {
       and text[text.size - 1] is 'A'..='Z' | 'a'..='z'
 }
 
-// Wherever a line break or a color code is put, it's stepped over.
+// Wherever a color code is put, it's stepped over.
 pub proof fn is_stepped_over(before: [u8], noise: [u8], after: [u8]) {
-  require is_noise(noise)
+  require is_code(noise)
   claim reading(before + noise + after).kept == reading(before).kept + reading(after).kept
 
   prove every size in 1..noise.size {
