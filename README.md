@@ -32,7 +32,7 @@ It's a file or a pipe, with a `NAME=VALUE` on each line. For a secret that's bin
 | Doubled apostrophe | `'` becomes `''` |
 | Base64 | Standard or URL-safe, at any of the three alignments within longer data |
 
-Any form may be interrupted anywhere by CR, LF and color codes. A color code is `ESC [`, parameters and a letter, or `ESC ( B`. A code that's itself interrupted counts as ordinary text, even if it's one of a secret's own, so a form with such a code inside it isn't found.
+Any form may be interrupted anywhere by CR, LF and color codes. A color code is `ESC [`, parameters and a letter, or `ESC ( B`. A line break may fall inside a code, too. A code that's interrupted by another code counts as ordinary text.
 
 ## Speed and memory
 
@@ -51,7 +51,8 @@ These are proved from standard input to standard output, for every list, every l
 Also proved:
 - The mask is the first of the five that can't overlap a form in any text, and the list is refused for want of a mask only if there's none.
 - The counts aren't written until the whole log has been.
-- Each kind of noise above is stepped over wherever it's put, and the prefilter never skips the start of a match.
+- A line break or a color code is stepped over wherever it's put, and a line break even inside a code.
+- The prefilter never skips the start of a match.
 - The range of base64 digits that's taken as a secret's own is exactly those whose six bits all come from it.
 - No list of secrets can crash its parser.
 

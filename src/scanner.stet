@@ -9,6 +9,7 @@ part proofs/scanner
 import ./automaton { Automaton, Pattern, State, root }
 import ./matching { could_grow, is_match }
 import ./noise { Phase, reading }
+import ./positions { Positions }
 import ./suffixes { Fit, fits, is_suffix, longest_end }
 
 // One reading of the stream. The first track steps over every color code. Each of the others began
@@ -16,9 +17,22 @@ import ./suffixes { Fit, fits, is_suffix, longest_end }
 type Track {
   state: State,               // takes an unfinished code to be ordinary text
   before_code: State = root,  // where to go back to if that code is finished
-  origin: Int,                // where the code that it began in ends
-  visible_at_origin: Int,
-  head: ProofOnly<List<u8>> = proof_only([]),  // what it read of that code
+  visible_at_origin: Int,     // how many bytes were visible when the code that it began in ended
+  head_positions: Positions,  // of that code's bytes
+
+  // Where that code ends, and what the track read of it.
+  origin: ProofOnly<Int>,
+  head: ProofOnly<List<u8>> = proof_only([]),
+}
+
+// The first track, for a stream that's scanned from this position.
+fn Track.first(patterns: Automaton, position: Int, visible: Int) -> Track {
+  Track {
+    state: root,
+    visible_at_origin: visible,
+    head_positions: Positions.new(patterns.longest),
+    origin: proof_only(position),
+  }
 }
 
 pub data Match { start: Int, owner: u32 }
@@ -27,10 +41,11 @@ pub type Scanner {
   pub readonly position: Int = 0,  // of the next byte in the stream
   tracks: List<Track>,
   phase: Phase = :outside,
-  code_size: Int = 0,            // of the unfinished code, if there is one
-  within_code: State = root,     // has seen only what follows that code's ESC
+  code_size: Int = 0,            // of the unfinished code, if there is one, without line breaks
+  code_positions: Positions,     // of its bytes
+  within_code: State = root,     // has seen only what follows its ESC
   visible: Int = 0,              // how many bytes are known not to be noise
-  visible_positions: List<Int>,  // a ring, with the positions of the latest of those
+  visible_positions: Positions,  // of those
 
   // The stream so far, and where the latest skip ended.
   pub readonly text: ProofOnly<List<u8>> = proof_only([]),
@@ -61,8 +76,9 @@ pub fn Scanner.new(patterns: Automaton) -> Scanner {
     and result.position == 0
 
   Scanner {
-    tracks: [Track { state: root, origin: 0, visible_at_origin: 0 }],
-    visible_positions: List.filled(1 << u64(patterns.longest).bit_width(), 0),
+    tracks: [Track.first(patterns, 0, 0)],
+    code_positions: Positions.new(patterns.longest),
+    visible_positions: Positions.new(patterns.longest),
   }
 }
 
@@ -124,15 +140,17 @@ fn Scanner.advance(edit self, patterns: Automaton, byte: u8) {
     and @all_end_alike()
 
   @phase = noise.phase_after(@phase, byte)
-  if @phase is :outside | :opened { @abandon_code() }
   @position += 1
   @text = proof_only(@text + [byte])
   if not noise.is_line_break(byte) {
+    if @code_size > 0 and @phase is :outside | :opened { @abandon_code() }
     @seen = proof_only(@seen + [byte])
     @positions = proof_only(@positions + [@position - 1])
     if @phase is :outside {
-      @add_visible(@position - 1)
+      @visible_positions.push(@position - 1)
+      @visible += 1
     } else {
+      @code_positions.push(@position - 1)
       @within_code = if @phase is :opened { root } else { patterns.next(@within_code, byte) }
       @code_size += 1
     }
@@ -151,30 +169,17 @@ fn Scanner.advance(edit self, patterns: Automaton, byte: u8) {
   proof advances(patterns, old self, self, byte)
 }
 
-fn Scanner.add_visible(edit self, position: Int) {
-  proved require is_ring(@visible_positions, @positions, @visible)
-    and @positions.get(@visible) == position
-  claim is_ring(@visible_positions, @positions, @visible) and @visible == old @visible + 1
+// What looked like the start of a code has turned out to be ordinary text.
+inline fn Scanner.abandon_code(edit self) {
+  proved require @code_positions.reach == @visible_positions.reach
 
-  proof ring_keeps_latest(@visible_positions, @positions, @visible)
-  @visible_positions[@visible & (@visible_positions.size - 1)] = position
-  @visible += 1
+  @visible_positions.extend(@code_positions)
+  @visible += @code_size
+  @forget_code()
 }
 
-// What looked like the start of a code has turned out to be ordinary text.
-fn Scanner.abandon_code(edit self) {
-  proved require is_ring(@visible_positions, @positions, @visible)
-    and @code_size >= 0
-    and @positions.size == @visible + @code_size
-  proved require every i in @visible..@positions.size {
-    @positions[i] == @position - (@positions.size - i)
-  }
-
-  claim is_ring(@visible_positions, @positions, @visible)
-    and @visible == @positions.size
-    and @code_size == 0
-
-  for position in @position - @code_size..@position { @add_visible(position) }
+inline fn Scanner.forget_code(edit self) {
+  @code_positions.clear()
   @code_size = 0
 }
 
@@ -187,9 +192,9 @@ pub fn Scanner.skip(edit self, patterns: Automaton, skipped: [u8]) {
 
   @position += skipped.size
   @phase = :outside
-  @code_size = 0
+  @forget_code()
   @tracks.truncate(1)
-  @tracks[0] = Track { state: root, origin: @position, visible_at_origin: @visible }
+  @tracks[0] = Track.first(patterns, @position, @visible)
 
   @text = proof_only(@text + skipped)
   @resumed_at = proof_only(@position)
@@ -216,7 +221,7 @@ pub fn Scanner.undecided_from(self, patterns: Automaton) -> Int {
 // How many of the latest bytes that the track has read could still grow into a match.
 inline fn Scanner.open_depth(self, patterns: Automaton, track: Track) -> Int {
   proved require patterns.is_built() and @has_positions(patterns) and @is_track(patterns, track)
-  claim result == @open_size(patterns, track) and result <= patterns.longest + @code_size
+  claim result == @open_size(patterns, track) and @reaches(track, result)
 
   spec word = @word(track)
   proof state_knows(patterns, track.state, word, :open, [])
@@ -259,15 +264,19 @@ fn Scanner.add_matches(self, patterns: Automaton, track: Track, edit found: List
 
 // Where the latest `count` bytes that the track has read begin in the stream.
 fn Scanner.start_of(self, track: Track, count: Int) -> Int {
-  proved require @lists_positions() and @is_placed(track)
-  proved require 0 <= count < @visible_positions.size + @code_size
+  proved require @lists_positions() and @is_placed(track) and @reaches(track, count)
   claim result == @start(track, count)
 
-  if count <= @code_size { return @position - count }
+  if count == 0 { return @position }
+  if count <= @code_size { return @code_positions.back(count) }
 
-  index = @visible - (count - @code_size)
-  if index < track.visible_at_origin { return track.origin - (track.visible_at_origin - index) }
-  @visible_positions[index & (@visible_positions.size - 1)]
+  before_code = count - @code_size
+  in_head = before_code - (@visible - track.visible_at_origin)
+  if in_head > 0 {
+    track.head_positions.back(in_head)
+  } else {
+    @visible_positions.back(before_code)
+  }
 }
 
 fn Scanner.close_code(edit self, patterns: Automaton, last_byte: u8, edit found: List<Match>) {
@@ -276,30 +285,36 @@ fn Scanner.close_code(edit self, patterns: Automaton, last_byte: u8, edit found:
   claim @has_added_matches(patterns, old found, found)
   claim @has_found_all(patterns, found)
 
-  spec first = @position - @code_size + 1
+  spec first = @code_start() + 1
+  @code_positions.push(@position)
+  @position += 1
+  begun_inside = Track {
+    state: patterns.next(@within_code, last_byte),
+    visible_at_origin: @visible,
+    head_positions: @code_positions,
+    origin: proof_only(@position),
+    head: proof_only(@after_escape() + [last_byte]),
+  }
+
   for edit track in @tracks { track.state = track.before_code }
   @phase = :closed
-  @position += 1
-  @code_size = 0
+  @forget_code()
   @text = proof_only(@text + [last_byte])
   @seen = proof_only(@seen[..@visible])
   @positions = proof_only(@positions[..@visible])
   proof closes(patterns, old self, self, last_byte)
 
-  state = patterns.next(@within_code, last_byte)
-  begun_inside = Track {
-    state,
-    origin: @position,
-    visible_at_origin: @visible,
-    head: proof_only(@since(first)),
-  }
-
-  proof begins_inside(patterns, self, begun_inside, first)
+  proof begins_inside(patterns, old self, self, last_byte, begun_inside)
   @add_matches(patterns, begun_inside, edit found)
   @keep_if_needed(patterns, begun_inside, proof_only(first))
 }
 
-fn Scanner.keep_if_needed(edit self, patterns: Automaton, track: Track, first: ProofOnly<Int>) {
+fn Scanner.keep_if_needed(
+  edit self,
+  patterns: Automaton,
+  take track: Track,
+  first: ProofOnly<Int>,
+) {
   proved require patterns.is_built()
     and @has_positions(patterns)
     and @has_phase(patterns)
@@ -307,9 +322,9 @@ fn Scanner.keep_if_needed(edit self, patterns: Automaton, track: Track, first: P
   proved require @has_tracks_before(patterns, first)
     and @is_caught(@position)
     and @resumed_at <= first
-    and @is_plain_from(first)
+    and @has_read_nothing_from(first)
   proved require @is_track(patterns, track) and track.visible_at_origin == @visible
-  proved require every start in first..@position { @catches(track, start) }
+  proved require @catches_all_from(patterns, track, first)
   claim @follows(patterns)
 
   proof is_kept_somewhere(patterns, self, track, first)

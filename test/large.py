@@ -46,10 +46,10 @@ def test_many_secrets_and_a_huge_one():
     assert open("counts").read() == "".join(f"S{i} {len(ENCODERS)}\n" for i in range(len(secrets)))
 
 
-def test_flood(opening, filler, closing):
-    """Sends 50 MB that all lies inside one mask."""
+def test_flood(opening, filler, closing, size=50_000_000):
+    """Sends a long stretch that all lies inside one mask."""
     write_secrets(["mysecret", "aaaaaaaa"])
-    log = b"<" + opening + filler * (50_000_000 // len(filler)) + closing + b">"
+    log = b"<" + opening + filler * (size // len(filler)) + closing + b">"
     assert subprocess.run(COMMAND, input=log, capture_output=True, check=True).stdout == b"<***>"
 
 
@@ -57,4 +57,5 @@ test_many_secrets_and_a_huge_one()
 test_flood(b"mysec", b"\n", b"ret")
 test_flood(b"mysec", b"\x1b[0m", b"ret")
 test_flood(b"mysec\x1b[", b"1;", b"mret")
+test_flood(b"mysec\x1b[", b"1;\n", b"mret", size=5_000_000)
 test_flood(b"", b"a", b"")

@@ -88,18 +88,19 @@ pub spec fn trailing_size(text: [u8]) -> Int {
 
   last = text.last() else return 0
   shorter = text[..text.size - 1]
-  proof firm_is_before_code(shorter)
-  prove shorter[..shorter.size - reading(shorter).code_size]
-    == text[..shorter.size - reading(shorter).code_size]
-  if is_line_break(last) { 1 } else { reading(shorter).code_size + 1 }
+  start = code_start(shorter)
+  prove shorter[..start] == text[..start]
+  if is_line_break(last) { 1 } else { text.size - start }
 }
 
-proof fn firm_is_before_code(text: [u8]) {
-  claim reading(text).firm() == reading(text[..text.size - reading(text).code_size]).kept
-  decreases text.size
+// Where the unfinished code begins, or the end of the text if it has none.
+spec fn code_start(text: [u8]) -> Int {
+  claim 0 <= result <= text.size and reading(text[..result]).kept == reading(text).firm()
 
-  if text.size > 0 {
-    shorter = text[..text.size - 1]
-    firm_is_before_code(shorter)
-  }
+  prove text[..text.size] == text
+
+  if reading(text).code_size == 0 { return text.size }
+  shorter = text[..text.size - 1]
+  prove every size in 0..text.size { shorter[..size] == text[..size] }
+  if text[shorter.size] == 0x1b { shorter.size } else { code_start(shorter) }
 }

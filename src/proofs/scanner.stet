@@ -9,74 +9,70 @@ spec fn Scanner.word(self, track: Track) -> [u8] {
   track.head + @seen[track.visible_at_origin.clamp(0, @seen.size)..]
 }
 
-// What `start_of` works out, with no limit from the ring.
+// What `start_of` works out, however far back that is.
 spec fn Scanner.start(self, track: Track, count: Int) -> Int {
   index = @positions.size - count
   if count <= 0 {
     @position
   } else if index < max(track.visible_at_origin, 0) {
-    track.origin - (track.visible_at_origin - index)
+    head = track.head_positions.all
+    head.get(head.size - (track.visible_at_origin - index)) else -1
   } else {
     @positions[index]
   }
 }
 
-// The bytes that aren't known to be noise are listed in order, and the ring has the latest.
+// Whether the track has read this many bytes, and the first one's position can still be looked up.
+spec fn Scanner.reaches(self, track: Track, count: Int) -> Bool {
+  0 <= count <= @word(track).size
+    and (if count > @code_size { count - @code_size } else { count }) <= @visible_positions.reach
+}
+
+spec fn are_in_order(positions: [Int], end: Int) -> Bool {
+  (every j in 0..positions.size {
+    every i in 0..j { positions[i] < positions[j] }
+  }) and every i in 0..positions.size { 0 <= positions[i] < end }
+}
+
+// The bytes that aren't known to be noise are listed in order.
 spec fn Scanner.lists_positions(self) -> Bool {
-  size = @visible + @code_size
-  @visible >= 0
-    and @code_size >= 0
-    and @seen.size == size
-    and @positions.size == size
-    and (every j in 0..size {
-      every i in 0..j { @positions[i] < @positions[j] }
-    })
-    and (every i in 0..size { @positions[i] <= @position - (size - i) })
-    and (every i in @visible..size { @positions[i] == @position - (size - i) })
-    and is_ring(@visible_positions, @positions, @visible)
+  @visible == @visible_positions.all.size
+    and @code_size == @code_positions.all.size
+    and @positions == @visible_positions.all + @code_positions.all
+    and @seen.size == @positions.size
+    and @position >= 0
+    and are_in_order(@positions, @position)
+    and @code_positions.reach == @visible_positions.reach
 }
 
 spec fn Scanner.has_positions(self, patterns: Automaton) -> Bool {
-  @lists_positions() and @visible_positions.size > patterns.longest
+  @lists_positions() and @visible_positions.reach == patterns.longest
 }
 
-// Whether the ring has the latest of the first `count` items.
-spec fn is_ring(ring: [Int], items: [Int], count: Int) -> Bool {
-  opaque
-  ring.size > 0
-    and ring.size & (ring.size - 1) == 0
-    and 0 <= count <= items.size
-    and every i in max(count - ring.size, 0)..count { ring[i & (ring.size - 1)] == items[i] }
-}
+// Where the unfinished code begins, or the end of the text if there's none.
+spec fn Scanner.code_start(self) -> Int { @positions.get(@visible) else @position }
 
-proof fn ring_keeps_latest(ring: [Int], items: [Int], count: Int) {
-  require is_ring(ring, items, count), count < items.size, count < 1 << 63, ring.size <= 1 << 56
-  claim ring.size > 0
-    and is_ring(ring.with_item_at(count & (ring.size - 1), items[count]), items, count + 1)
-
-  prove every i in max(count - ring.size + 1, 0)..count {
-    i & (ring.size - 1) != count & (ring.size - 1)
-  }
-}
+spec fn Scanner.after_escape(self) -> [u8] { @seen[(@visible + 1).clamp(0, @seen.size)..] }
 
 // From before the unfinished code, the text reads as in the scanner's phase. From inside it, the
-// text has no noise.
+// text has no code.
 spec fn Scanner.is_in_step(self, start: Int) -> Bool {
-  stretch = @since(start)
-  seen = reading(stretch)
-  (if stretch.size >= @code_size > 0 {
+  seen = reading(@since(start))
+  if @code_size <= 0 {
+    seen.code_size == 0
+  } else if start <= @code_start() {
     seen.phase == @phase and seen.code_size == @code_size
   } else {
-    seen.code_size == 0
-  }) and (stretch.size > @code_size or seen.kept == stretch and not seen.starts_with_noise)
+    seen.code_size == 0 and seen.kept.size < @code_size
+  }
 }
 
 spec fn Scanner.has_phase(self, patterns: Automaton) -> Bool {
   @text.size == @position
-    and 0 <= @resumed_at <= @position - @code_size <= @position
+    and 0 <= @resumed_at <= @code_start() <= @position
     and (@code_size == 0) == (@phase is :outside | :closed)
     and (every start in @resumed_at..=@position { @is_in_step(start) })
-    and (@code_size == 0 or is_after(patterns, @within_code, @since(@position - @code_size + 1)))
+    and (@code_size == 0 or is_after(patterns, @within_code, @after_escape()))
 }
 
 spec fn is_after(patterns: Automaton, state: State, word: [u8]) -> Bool {
@@ -85,7 +81,10 @@ spec fn is_after(patterns: Automaton, state: State, word: [u8]) -> Bool {
 
 spec fn Scanner.is_placed(self, track: Track) -> Bool {
   0 <= track.visible_at_origin <= @visible
-    and track.origin <= @position - (@positions.size - track.visible_at_origin)
+    and track.head.size <= track.head_positions.all.size
+    and track.head_positions.reach == @visible_positions.reach
+    and are_in_order(track.head_positions.all, track.origin)
+    and track.origin <= @position
     and every i in track.visible_at_origin..@positions.size { track.origin <= @positions[i] }
 }
 
@@ -132,13 +131,15 @@ spec fn Scanner.has_tracks(self, patterns: Automaton) -> Bool {
     }
 }
 
-// Whether `now` has read one more byte than `was`, leaving aside the tracks and the ring.
+// Whether `now` has read one more byte than `was`, leaving aside the tracks.
 spec fn Scanner.is_next(self, was: Scanner, byte: u8) -> Bool {
   @text == was.text + [byte]
     and @position == was.position + 1
     and @resumed_at == was.resumed_at
+    and @visible_positions.reach == was.visible_positions.reach
     and @phase == noise.phase_after(was.phase, byte)
     and @code_size == (match @phase {
+      _ if noise.is_line_break(byte) => was.code_size
       :outside | :closed => 0
       :opened => 1
       else => was.code_size + 1
@@ -157,21 +158,19 @@ spec fn Scanner.is_next(self, was: Scanner, byte: u8) -> Bool {
     }
 }
 
-spec fn is_plain(stretch: [u8]) -> Bool {
-  seen = reading(stretch)
-  seen.kept == stretch and not seen.starts_with_noise and not seen.ends_with_noise
-}
-
 // How one more byte changes the reading from a position.
 proof fn reading_moves(patterns: Automaton, was: Scanner, now: Scanner, byte: u8, start: Int) {
-  require was.has_phase(patterns), now.is_next(was, byte), was.resumed_at <= start <= was.position
+  require was.has_phase(patterns), was.has_positions(patterns), now.is_next(was, byte)
+  require was.resumed_at <= start <= was.position
   claim now.is_in_step(start) and now.since(start) == was.since(start) + [byte]
   claim reading(now.since(start)) == reading(was.since(start)).then(byte)
-  claim if now.phase is :closed and start > was.position - was.code_size {
-    is_plain(now.since(start))
+  claim if now.phase is :closed and start > was.code_start() {
+    reading(now.since(start)).kept == reading(was.since(start)).kept + [byte]
+      and reading(was.since(start)).kept.size < was.code_size
+      and not reading(now.since(start)).ends_with_noise
   }
 
-  claim if now.phase is :closed and start <= was.position - was.code_size {
+  claim if now.phase is :closed and start <= was.code_start() {
     reading(now.since(start)).kept == reading(was.since(start)).firm()
       and reading(was.since(start)).code_size == was.code_size
       and reading(now.since(start)).ends_with_noise
@@ -187,13 +186,13 @@ proof fn reading_moves(patterns: Automaton, was: Scanner, now: Scanner, byte: u8
 }
 
 spec fn is_same_reader(a: Track, b: Track) -> Bool {
-  a.head == b.head and a.origin == b.origin and a.visible_at_origin == b.visible_at_origin
+  identical(a, Track { ..b, state: a.state, before_code: a.before_code })
 }
 
 // Whether the track's states have moved on as they should.
 spec fn has_moved(patterns: Automaton, was: Track, now: Track, phase: Phase, byte: u8) -> Bool {
   is_same_reader(was, now)
-    and now.before_code == (if phase is :opened { was.state } else { was.before_code })
+    and now.before_code == (if byte == 0x1b { was.state } else { was.before_code })
     and if phase is :closed {
       now.state == was.before_code
     } else if noise.is_line_break(byte) {
@@ -265,7 +264,7 @@ proof fn stays_caught(patterns: Automaton, was: Scanner, now: Scanner, byte: u8,
   require now.tracks.size == was.tracks.size
   require every i in 0..was.tracks.size { is_same_reader(was.tracks[i], now.tracks[i]) }
   require was.resumed_at <= start <= was.position, is_wanted(patterns.patterns, now.since(start))
-  require now.phase is not :closed or start <= was.position - was.code_size
+  require now.phase is not :closed or start <= was.code_start()
   claim now.is_caught(start)
 
   reading_moves(patterns, was, now, byte, start)
@@ -294,12 +293,12 @@ proof fn tracks_move(patterns: Automaton, was: Scanner, now: Scanner, byte: u8) 
 
   claim now.has_tracks_before(
     patterns,
-    now.position - if now.phase is :closed { was.code_size } else { 0 },
+    if now.phase is :closed { was.code_start() + 1 } else { now.position },
   )
   claim every start in now.resumed_at..=now.position { now.is_in_step(start) }
   claim now.is_caught(now.position)
 
-  end = now.position - if now.phase is :closed { was.code_size } else { 0 }
+  end = if now.phase is :closed { was.code_start() + 1 } else { now.position }
   prove every i in 0..now.tracks.size { now.is_track(patterns, now.tracks[i]) } by {
     track_moves(patterns, was, now, byte, was.tracks[i], now.tracks[i])
   }
@@ -374,20 +373,50 @@ proof fn is_not_needed(patterns: Automaton, scanner: Scanner, track: Track, star
   open_part_is_earliest(patterns, scanner, track, start)
 }
 
-spec fn Scanner.is_plain_from(self, first: Int) -> Bool {
-  every start in first..@position { is_plain(@since(start)) }
+// Whether all that the tracks have read lies before this position.
+spec fn Scanner.has_read_nothing_from(self, first: Int) -> Bool {
+  (every i in 0..@positions.size { @positions[i] < first })
+    and every track in @tracks { track.origin <= first }
+}
+
+spec fn Scanner.catches_all_from(self, patterns: Automaton, track: Track, first: Int) -> Bool {
+  every start in first..@position {
+    not is_wanted(patterns.patterns, @since(start)) or @catches(track, start)
+  }
 }
 
 // A track that has read all of a code after its ESC catches whatever began inside that code.
-proof fn begins_inside(patterns: Automaton, scanner: Scanner, track: Track, first: Int) {
-  require scanner.has_positions(patterns),
-    scanner.code_size == 0,
-    scanner.text.size == scanner.position
-  require 0 <= scanner.resumed_at <= first <= scanner.position, scanner.is_plain_from(first)
-  require track.head == scanner.since(first), is_after(patterns, track.state, track.head)
-  require track.origin == scanner.position, track.visible_at_origin == scanner.visible
-  claim scanner.is_track(patterns, track) and scanner.ends_visibly(track)
-  claim every start in first..=scanner.position { scanner.catches(track, start) }
+proof fn begins_inside(patterns: Automaton, was: Scanner, now: Scanner, byte: u8, track: Track) {
+  require was.follows(patterns), now.is_next(was, byte), now.phase is :closed
+  require now.has_positions(patterns)
+  require track.head == was.after_escape() + [byte], is_after(patterns, track.state, track.head)
+  require track.head_positions.all == was.code_positions.all + [was.position],
+    track.head_positions.reach == patterns.longest
+  require track.origin == now.position, track.visible_at_origin == now.visible
+  claim now.is_track(patterns, track) and now.ends_visibly(track)
+  claim now.catches_all_from(patterns, track, was.code_start() + 1)
+
+  prove now.word(track) == track.head and track.head.size == was.code_size
+  prove now.is_placed(track)
+  prove every count in 1..=track.head.size {
+    now.is_real(track, count) and not reading(now.since(now.start(track, count))).ends_with_noise
+  } by {
+    prove was.is_track(patterns, was.tracks[0])
+    prove count == 1 or was.is_real(was.tracks[0], count - 1)
+    prove now.start(track, count) == was.start(was.tracks[0], count - 1)
+    reading_moves(patterns, was, now, byte, now.start(track, count))
+  }
+
+  prove every start in was.code_start() + 1..now.position {
+    if is_wanted(patterns.patterns, now.since(start)) { now.catches(track, start) }
+  } by {
+    reading_moves(patterns, was, now, byte, start)
+    matching.has_grown(patterns.patterns, now.since(start), was.since(start).size)
+    prove was.is_caught(start)
+    kept = reading(was.since(start)).kept
+    prove is_suffix(kept, was.after_escape())
+    prove now.start(track, kept.size + 1) <= start
+  }
 }
 
 spec fn Scanner.ends_visibly(self, track: Track) -> Bool {
@@ -419,16 +448,22 @@ spec fn have_moved(patterns: Automaton, was: Scanner, now: Scanner, byte: u8) ->
 proof fn advances(patterns: Automaton, was: Scanner, now: Scanner, byte: u8) {
   require was.follows(patterns), now.is_next(was, byte), have_moved(patterns, was, now, byte)
   require now.phase is not :closed
-  require now.phase is not :opened or is_after(patterns, now.within_code, [])
-  require now.phase is :outside | :opened
-    or is_after(patterns, now.within_code, patterns.prefix(was.within_code) + [byte])
+  require if noise.is_line_break(byte) {
+    now.within_code == was.within_code
+  } else if now.phase is :opened {
+    is_after(patterns, now.within_code, [])
+  } else {
+    now.phase is :outside
+      or is_after(patterns, now.within_code, patterns.prefix(was.within_code) + [byte])
+  }
+
   claim now.has_phase(patterns)
     and now.has_tracks_before(patterns, now.position)
     and now.is_caught(now.position)
   claim noise.is_line_break(byte) == reading(now.since(now.position - 1)).ends_with_noise
     and now.all_end_alike()
 
-  suffixes.begun_goes_on(patterns.patterns, was.since(was.position - was.code_size + 1), byte)
+  suffixes.begun_goes_on(patterns.patterns, was.after_escape(), byte)
   tracks_move(patterns, was, now, byte)
   prove every start in now.resumed_at..now.position {
     reading(now.since(start)).ends_with_noise == noise.is_line_break(byte)
@@ -441,16 +476,16 @@ proof fn closes(patterns: Automaton, was: Scanner, now: Scanner, byte: u8) {
   require was.follows(patterns), now.is_next(was, byte), have_moved(patterns, was, now, byte)
   require now.phase is :closed
 
-  spec first = now.position - was.code_size
+  spec first = was.code_start() + 1
   claim now.has_phase(patterns)
     and now.has_tracks_before(patterns, first)
     and now.is_caught(now.position)
-  claim now.is_plain_from(first)
+  claim now.has_read_nothing_from(first)
     and every start in now.resumed_at..first { reading(now.since(start)).ends_with_noise }
   claim longest_end(patterns.patterns, :begun, patterns.prefix(was.within_code) + [byte])
-    == longest_end(patterns.patterns, :begun, now.since(first))
+    == longest_end(patterns.patterns, :begun, was.after_escape() + [byte])
 
-  suffixes.begun_goes_on(patterns.patterns, was.since(first), byte)
+  suffixes.begun_goes_on(patterns.patterns, was.after_escape(), byte)
   tracks_move(patterns, was, now, byte)
   prove every start in now.resumed_at..first { reading(now.since(start)).ends_with_noise } by {
     reading_moves(patterns, was, now, byte, start)
@@ -503,9 +538,8 @@ proof fn is_kept_somewhere(patterns: Automaton, scanner: Scanner, track: Track, 
   require scanner.has_positions(patterns), scanner.has_phase(patterns), scanner.code_size == 0
   require scanner.has_tracks_before(patterns, first),
     scanner.resumed_at <= first,
-    scanner.is_plain_from(first)
-  require scanner.is_track(patterns, track),
-    every start in first..scanner.position { scanner.catches(track, start) }
+    scanner.has_read_nothing_from(first)
+  require scanner.is_track(patterns, track), scanner.catches_all_from(patterns, track, first)
   claim every start in first..scanner.position { scanner.is_shared(patterns, track, start) }
 
   prove every start in first..scanner.position {
@@ -513,8 +547,9 @@ proof fn is_kept_somewhere(patterns: Automaton, scanner: Scanner, track: Track, 
       scanner.is_shared(patterns, track, start)
     }
   } by {
-    prove scanner.is_in_step(start) and reading(scanner.since(start)).firm() == scanner.since(start)
-    state_knows(patterns, track.state, scanner.word(track), :open, scanner.since(start))
+    seen = reading(scanner.since(start))
+    prove scanner.is_in_step(start) and seen.firm() == seen.kept
+    state_knows(patterns, track.state, scanner.word(track), :open, seen.kept)
   }
 }
 
