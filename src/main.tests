@@ -36,6 +36,10 @@ test "a secret is masked when a wrap falls inside a color code" with scenarios {
   })
 }
 
+test "a secret is masked when tmux's color reset interrupts it" with scenarios {
+  with_secrets("A=hunter2", () => { expect masked("(hun\u{1b}[m\u{f}ter2)") == "(***)" })
+}
+
 test "each secret gets a count, in the order of the list" with scenarios {
   with_secrets("Z=abcdef\nB=defghi\nSAME=abcdef\nUNUSED=qwerty", () => {
     log = "abcdefghi, YWJjZGVm."
