@@ -32,7 +32,7 @@ It's a file or a pipe, with a `NAME=VALUE` on each line. For a secret that's bin
 | Doubled apostrophe | `'` becomes `''` |
 | Base64 | Standard or URL-safe, at any of the three alignments within longer data |
 
-Any form may be interrupted anywhere by CR, LF and color codes. A color code is `ESC [`, parameters and a letter, or `ESC ( B`. A line break may fall inside a code, too. A code that's interrupted by another code counts as ordinary text.
+Any form may be interrupted anywhere by CR, LF and color codes. A color code is `ESC [`, parameters and a letter, or the `ESC ( B` or SI byte that `tput sgr0` adds. A line break may fall inside a code, too. A code that's interrupted by another code counts as ordinary text.
 
 ## Speed and memory
 

@@ -60,6 +60,7 @@ const noises: List<Text> = [
   "\u{1b}[m",
   "\u{1b}[1m",
   "\u{1b}(B",
+  "\u{f}",
   "\u{1b}[",
   "\u{1b}[1",
 ]

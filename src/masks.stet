@@ -40,7 +40,7 @@ spec fn could_share_a_byte(mask: [u8], form: [u8]) -> Bool {
 // Otherwise a match could step over the mask, and join the texts on its two sides.
 pub spec fn is_never_noise(mask: [u8]) -> Bool {
   mask.size > 0 and every byte in mask {
-    not noise.is_line_break(byte)
+    not noise.is_noise_byte(byte)
       and every phase: Phase { noise.phase_after(phase, byte) is :outside }
   }
 }

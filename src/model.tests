@@ -9,9 +9,9 @@ fn code_size(text: [u8]) -> Int {
   if end < text.size and text[end].is_letter() { end + 1 } else { 0 }
 }
 
-fn unwrapped(text: [u8]) -> List<u8> { text.filter(byte => byte != '\r' and byte != '\n') }
+fn unwrapped(text: [u8]) -> List<u8> { text.filter(byte => not "\r\n\u{f}".bytes.has(byte)) }
 
-// What's left without line breaks, and then without color codes.
+// What's left without line breaks and SI, and then without color codes.
 pub fn visible(wrapped: [u8]) -> List<u8> {
   text = unwrapped(wrapped)
   var kept = List<u8>(), at = 0

@@ -41,7 +41,7 @@ pub type Scanner {
   pub readonly position: Int = 0,  // of the next byte in the stream
   tracks: List<Track>,
   phase: Phase = :outside,
-  code_size: Int = 0,            // of the unfinished code, if there is one, without line breaks
+  code_size: Int = 0,            // of the unfinished code, if there is one, without noise bytes
   code_positions: Positions,     // of its bytes
   within_code: State = root,     // has seen only what follows its ESC
   visible: Int = 0,              // how many bytes are known not to be noise
@@ -94,7 +94,7 @@ pub fn Scanner.step(edit self, patterns: Automaton, byte: u8, edit found: List<M
 
   if noise.phase_after(@phase, byte) is :closed { return @close_code(patterns, byte, edit found) }
   @advance(patterns, byte)
-  if noise.is_line_break(byte) { return }
+  if noise.is_noise_byte(byte) { return }
 
   for i, track in @tracks {
     invariant every j in 0..i { @has_reported(patterns, @tracks[j], found) }
@@ -136,13 +136,13 @@ fn Scanner.advance(edit self, patterns: Automaton, byte: u8) {
   proved require @follows(patterns) and noise.phase_after(@phase, byte) is not :closed
   claim @is_next(old self, byte) and @has_positions(patterns) and @has_phase(patterns)
   claim @has_tracks_before(patterns, @position) and @is_caught(@position)
-  claim noise.is_line_break(byte) == reading(@since(@position - 1)).ends_with_noise
+  claim noise.is_noise_byte(byte) == reading(@since(@position - 1)).ends_with_noise
     and @all_end_alike()
 
   @phase = noise.phase_after(@phase, byte)
   @position += 1
   @text = proof_only(@text + [byte])
-  if not noise.is_line_break(byte) {
+  if not noise.is_noise_byte(byte) {
     if @code_size > 0 and @phase is :outside | :opened { @abandon_code() }
     @seen = proof_only(@seen + [byte])
     @positions = proof_only(@positions + [@position - 1])

@@ -5,9 +5,9 @@ pub proof fn reads_on(text: [u8], byte: u8) {
   claim reading(text + [byte]) == reading(text).then(byte)
 }
 
-// A text reads the same wherever it's wrapped, even inside a color code.
-pub proof fn line_break_changes_nothing(before: [u8], byte: u8, after: [u8]) {
-  require byte is '\n' | '\r'
+// A text reads the same wherever it's wrapped, even inside a color code. So it does with an SI.
+pub proof fn noise_byte_changes_nothing(before: [u8], byte: u8, after: [u8]) {
+  require byte is '\n' | '\r' | 0x0f
 
   spec wrapped = reading(before + [byte] + after)
   spec whole = reading(before + after)
@@ -18,7 +18,7 @@ pub proof fn line_break_changes_nothing(before: [u8], byte: u8, after: [u8]) {
 
   if after.last() is some(last) {
     rest = after[..after.size - 1]
-    line_break_changes_nothing(before, byte, rest)
+    noise_byte_changes_nothing(before, byte, rest)
     reads_on(before + [byte] + rest, last)
     reads_on(before + rest, last)
   }
@@ -67,7 +67,7 @@ pub proof fn reads_apart(before: [u8], after: [u8]) {
   }
 }
 
-// The size of the line break or the color code that the text starts with, if there is one.
+// The size of the noise byte or the color code that the text starts with, if there is one.
 pub spec fn leading_size(text: [u8]) -> Int {
   claim if reading(text).starts_with_noise {
     0 < result <= text.size and reading(text[..result]).kept == []
@@ -90,7 +90,7 @@ pub spec fn trailing_size(text: [u8]) -> Int {
   shorter = text[..text.size - 1]
   start = code_start(shorter)
   prove shorter[..start] == text[..start]
-  if is_line_break(last) { 1 } else { text.size - start }
+  if is_noise_byte(last) { 1 } else { text.size - start }
 }
 
 // Where the unfinished code begins, or the end of the text if it has none.

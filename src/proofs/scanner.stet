@@ -139,7 +139,7 @@ spec fn Scanner.is_next(self, was: Scanner, byte: u8) -> Bool {
     and @visible_positions.reach == was.visible_positions.reach
     and @phase == noise.phase_after(was.phase, byte)
     and @code_size == (match @phase {
-      _ if noise.is_line_break(byte) => was.code_size
+      _ if noise.is_noise_byte(byte) => was.code_size
       :outside | :closed => 0
       :opened => 1
       else => was.code_size + 1
@@ -151,7 +151,7 @@ spec fn Scanner.is_next(self, was: Scanner, byte: u8) -> Bool {
         and was.positions.size >= was.visible
         and @seen == was.seen[..was.visible]
         and @positions == was.positions[..was.visible]
-    } else if noise.is_line_break(byte) {
+    } else if noise.is_noise_byte(byte) {
       @seen == was.seen and @positions == was.positions
     } else {
       @seen == was.seen + [byte] and @positions == was.positions + [was.position]
@@ -178,8 +178,8 @@ proof fn reading_moves(patterns: Automaton, was: Scanner, now: Scanner, byte: u8
 
   claim if now.phase is not :closed {
     reading(now.since(start)).kept
-        == reading(was.since(start)).kept + (if noise.is_line_break(byte) { [] } else { [byte] })
-      and reading(now.since(start)).ends_with_noise == noise.is_line_break(byte)
+        == reading(was.since(start)).kept + (if noise.is_noise_byte(byte) { [] } else { [byte] })
+      and reading(now.since(start)).ends_with_noise == noise.is_noise_byte(byte)
   }
 
   prove was.is_in_step(start)
@@ -195,7 +195,7 @@ spec fn has_moved(patterns: Automaton, was: Track, now: Track, phase: Phase, byt
     and now.before_code == (if byte == 0x1b { was.state } else { was.before_code })
     and if phase is :closed {
       now.state == was.before_code
-    } else if noise.is_line_break(byte) {
+    } else if noise.is_noise_byte(byte) {
       now.state == was.state
     } else {
       is_after(patterns, now.state, patterns.prefix(was.state) + [byte])
@@ -244,7 +244,7 @@ proof fn word_moves(
   claim now.word(after)
     == if now.phase is :closed {
       was.word(before)[..was.word(before).size - was.code_size]
-    } else if noise.is_line_break(byte) {
+    } else if noise.is_noise_byte(byte) {
       was.word(before)
     } else {
       was.word(before) + [byte]
@@ -448,7 +448,7 @@ spec fn have_moved(patterns: Automaton, was: Scanner, now: Scanner, byte: u8) ->
 proof fn advances(patterns: Automaton, was: Scanner, now: Scanner, byte: u8) {
   require was.follows(patterns), now.is_next(was, byte), have_moved(patterns, was, now, byte)
   require now.phase is not :closed
-  require if noise.is_line_break(byte) {
+  require if noise.is_noise_byte(byte) {
     now.within_code == was.within_code
   } else if now.phase is :opened {
     is_after(patterns, now.within_code, [])
@@ -460,13 +460,13 @@ proof fn advances(patterns: Automaton, was: Scanner, now: Scanner, byte: u8) {
   claim now.has_phase(patterns)
     and now.has_tracks_before(patterns, now.position)
     and now.is_caught(now.position)
-  claim noise.is_line_break(byte) == reading(now.since(now.position - 1)).ends_with_noise
+  claim noise.is_noise_byte(byte) == reading(now.since(now.position - 1)).ends_with_noise
     and now.all_end_alike()
 
   suffixes.begun_goes_on(patterns.patterns, was.after_escape(), byte)
   tracks_move(patterns, was, now, byte)
   prove every start in now.resumed_at..now.position {
-    reading(now.since(start)).ends_with_noise == noise.is_line_break(byte)
+    reading(now.since(start)).ends_with_noise == noise.is_noise_byte(byte)
   } by {
     reading_moves(patterns, was, now, byte, start)
   }
