@@ -1,3 +1,5 @@
+import codec
+
 fn described(file: Str) -> Text {
   parse(file).map(secret => "{secret.name}<{secret.values.join("|").utf8_lossy()}>").join(" ")
 }
@@ -10,6 +12,24 @@ test described {
   "A='b c'"           => "A<'b c'|b c>"
   `A= "b"`            => `A< "b"|b>`
   `A="b'`             => `A<"b'>`
+}
+
+test "however a value is listed, it's also read without the space around it" (middle: List<u8>) {
+  bare = concat(["<", middle.filter(byte => byte != '\n'), ">"])
+  for before in ["", " ", "\t ", "\n"] {
+    for after in ["", " ", " \t", "\n", "\r\n", "\n\n"] {
+      padded = concat([before, bare, after])
+      var lines = List.filled(1, "A:base64={codec.base64(padded)}".into_bytes())
+      if not padded.has('\n') {
+        for quote in ["", "'", `"`] { lines.push(concat(["A=", quote, padded, quote])) }
+      }
+
+      for line in lines {
+        values = parse(line)[0].values
+        expect values.has(padded) and values.has(bare)
+      }
+    }
+  }
 }
 
 fn refusal(file: Str) -> (Int, Problem)? {
