@@ -21,10 +21,10 @@
 - A match may begin or end inside a color code, and then that part of the code is masked.
 - A line that ends with the start of a form is held from there, with its line break, until more text comes. No timer releases it.
 - At the end of the input, a partial match is released unchanged. After a failed read or a signal it's dropped, and no counts are written.
-- A secret's own line breaks and color codes needn't appear in the log for it to match.
+- A secret's own line breaks and color codes needn't appear in the log for it to match, except where a form escapes or encodes them.
 - Forms aren't stacked, so a secret that's escaped twice, or escaped and then encoded, isn't found.
 - In longer base64 data, the digit at each end that the secret shares with its neighbor may stay. It has at most four of the secret's bits.
-- A value that's listed with spaces or quotes around it is masked both with and without them.
+- A value is masked both with and without the spaces and line breaks around it. So it is with the quotes around a `NAME=VALUE`.
 - A value that's empty or all noise is refused, and so is one of only `=` signs, whose line is probably a bare token. There's no minimum size, so a very short secret masks much innocent text.
 - An empty list masks nothing, and gets a warning.
 - In the counts, a name that contains a form of any secret is replaced by the mask. A count is always shown, even if its digits happen to be a secret.

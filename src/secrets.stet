@@ -4,7 +4,7 @@ must not panic
 import codec
 import ./noise
 
-// Most secrets have one value. One that's written with quotes or spaces around it has two.
+// Most secrets have one value. One with quotes or spaces around it has one for each reading.
 pub data Secret { name: Text, values: List<List<u8>> }
 
 // No message has any of the line's text, since even what looks like a name may be a stray secret.
@@ -45,13 +45,19 @@ fn parse_line(line: [u8]) -> Secret fails Problem {
   name = encoded_name else label
   if name.is_empty() or name.skip(0, name_bytes) < name.size { fail :bad_name }
 
-  values: List<List<u8>> = if encoded_name is none {
+  var values: List<List<u8>> = if encoded_name is none {
     readings(written)
   } else {
     [codec.from_base64(written.trim()) else fail :bad_base64]
   }
 
   if values.any(value => noise.strip(value).is_empty()) { fail :empty_value }
+
+  // A build may trim a value before it prints it, as $(cat key.pem) drops the last line break.
+  for value in copy values {
+    if not noise.strip(value.trim()).is_empty() { values.push_unique(value.trim()) }
+  }
+
   Secret { name: name.utf8_lossy(), values }
 }
 

@@ -10,7 +10,9 @@ test described {
   "KEY:base64=YQpi\n" => "KEY<a\nb>"
   "A=b "              => "A<b |b>"
   "A='b c'"           => "A<'b c'|b c>"
-  `A= "b"`            => `A< "b"|b>`
+  `A= "b"`            => `A< "b"|b|"b">`
+  "A:base64=YQo="     => "A<a\n|a>"
+  "A:base64=IA=="     => "A< >"
   `A="b'`             => `A<"b'>`
 }
 
