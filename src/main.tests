@@ -102,6 +102,13 @@ test "an error doesn't show the path of the counts, which may have a secret in i
   })
 }
 
+test "a list that's passed in place of its path isn't printed" with scenarios {
+  with_secrets("", () => {
+    result = run_command("-- DB=hunter2")
+    expect result.exit_code == 2 and not result.stderr.contains("hunter2")
+  })
+}
+
 test "a mask never completes a secret" with scenarios {
   with_secrets("A=hunter2\nB=pass*", () => { expect masked("passhunter2") == "pass###" })
 }
