@@ -109,6 +109,16 @@ test "a list that's passed in place of its path isn't printed" with scenarios {
   })
 }
 
+// Until the list has been read, nobody knows what's secret. So no argument may be shown.
+test "no message shows an argument, whatever it looks like and wherever it stands" with scenarios {
+  lead = each("", "--", "secrets", "secrets --counts", "--counts c --")
+  shape = each("@", "A=@", "@/x", "secrets/@", "-@", "--@", "--@=@", "-----@", "--help=@", "-h@")
+  with_secrets("A=hunter2", () => {
+    result = run_command("{lead} {shape.replace("@", "Qz7pw")}")
+    expect not (result.stdout + result.stderr).contains("Q")
+  })
+}
+
 test "a mask never completes a secret" with scenarios {
   with_secrets("A=hunter2\nB=pass*", () => { expect masked("passhunter2") == "pass###" })
 }
