@@ -28,5 +28,5 @@
 - A value that's empty or all noise is refused, and so is one of only `=` signs, whose line is probably a bare token. There's no minimum size, so a very short secret masks much innocent text.
 - An empty list masks nothing, and gets a warning.
 - In the counts, a name that contains a form of any secret is replaced by the mask. A count is always shown, even if its digits happen to be a secret.
-- An error message never has the path of the counts. It has the path of the list if that can't be read.
+- An error message never quotes a path or an unknown option, since either could be a secret.
 - `--counts` may not name the list of secrets.

@@ -22,11 +22,15 @@ data Options {
 
 Options is cli.Cli { secrets as "SECRETS" }
 
-// The ways that a run can fail. Each one holds the message for the user.
+// The ways that a run can fail. Each one holds the message for the user. That never has an argument
+// in it, since a path may contain a secret, and a secret may be passed in place of a path.
 type Failure = bad_input(Text) | write_failed(Text)
 
 fn read_secrets(file: Path) -> List<Secret> {
-  contents = io.reader(file).read_all() catch e { fail Failure.bad_input("{e}") }
+  contents = io.reader(file).read_all() catch e {
+    fail Failure.bad_input("can't read the file of secrets: {e.reason}")
+  }
+
   secrets.parse(contents) catch e {
     fail Failure.bad_input("line {e.line_number} of the secrets: {e.problem.message}")
   }
@@ -89,7 +93,6 @@ fn write_counts(file: Path?, names: [Text], counts: [Int]) {
     io.save_or_print(file, add => {
       for line in lines { add("{line}\n") }
     }) catch e {
-      // The path is left out, since it could have a secret in it, as /home/admin might.
       fail Failure.write_failed("the counts are lost: {e.reason}")
     }
   } else {
@@ -147,7 +150,12 @@ fn report_error(exit_code: u8, message: Str) -> u8 {
 }
 
 fn main() -> u8 {
-  options = cli.read<Options>("logmask") catch e { return cli.report(e) }
+  options = cli.read<Options>("logmask") catch e {
+    // The library's message would quote the argument.
+    if e.reason is :unknown_option { return report_error(2, "unknown option (see --help)") }
+    return cli.report(e)
+  }
+
   run(options) catch failure {
     return match failure {
       :bad_input(message) => report_error(2, message)

@@ -152,8 +152,10 @@ test "without a good list, none of the log is written, and the message shows no 
       stderr: "logmask: line 2 of the secrets: expected NAME=VALUE or NAME:base64=VALUE\n",
     }
 
-    expect run_command("x", input: "hunter2")
-      == CommandResult { exit_code: 2, stderr: "logmask: \"x\": no such file or folder\n" }
+    expect run_command("x", input: "hunter2") == CommandResult {
+      exit_code: 2,
+      stderr: "logmask: can't read the file of secrets: no such file or folder\n",
+    }
   })
 }
 
