@@ -222,6 +222,11 @@ test "no secret can be read from the output, even with the help of the masks" (s
   })
 }
 
+test "losing the counts on standard error is a failure too"
+    with Stderr = unix.FakeStderr { fails: true } {
+  expect write_counts(none, ["A"], [1]) fails Failure.write_failed(_)
+}
+
 test "if a read fails, the tail isn't released" with Stdout = system.FakeStdout.new() {
   Stdin.read.answer_next(:ok(copy "a hunter".bytes))
   Stdin.read.answer_next(:failed(:denied))

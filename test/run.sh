@@ -21,3 +21,9 @@ exec 3>&-
 [ "$(cat <&4)" = hunt ]
 wait "$masker"
 [ "$(cat counts)" = "A 1" ]
+
+# Counts that can't be written are a failure, even on standard error.
+status=0
+echo hunter2 | "$PROGRAM" <(echo A=hunter2) > log 2>&- || status=$?
+[ "$status" = 3 ]
+[ "$(cat log)" = '***' ]
