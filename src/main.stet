@@ -4,6 +4,7 @@
 import cli
 import io
 import system
+import unix { Stderr }
 import ./expected
 import ./forms
 import ./masker { Masker }
@@ -88,15 +89,13 @@ fn mask_log(take masker: Masker) -> List<Int> {
 }
 
 fn write_counts(file: Path?, names: [Text], counts: [Int]) {
-  lines = List.filled_by(names.size, i => "{names[i]} {counts[i]}")
+  text = List.filled_by(names.size, i => "{names[i]} {counts[i]}\n").join("")
   if file is not none {
-    io.save_or_print(file, add => {
-      for line in lines { add("{line}\n") }
-    }) catch e {
+    io.save_or_print(file, add => add(text)) catch e {
       fail Failure.write_failed("the counts are lost: {e.reason}")
     }
-  } else {
-    for line in lines { io.print_error(line) }
+  } else if Stderr.write(text) is :failed(reason) {
+    fail Failure.write_failed("the counts are lost: {reason}")
   }
 }
 
