@@ -15,6 +15,9 @@ import ./suffixes
 // Standard output gets the masked log, and otherwise only the help, or counts that are sent there.
 claim never uses Stdout except [mask_log, cli.read, cli.report, write_counts]
 
+// Only the masker reads standard input, unless that's named as the list of secrets.
+claim never uses Stdin except [mask_log, read_secrets]
+
 // Copies a build log from standard input to standard output, and masks the secrets in it.
 data Options {
   secrets: cli.File,  // a file with a line for each secret: NAME=VALUE or NAME:base64=VALUE
@@ -112,6 +115,7 @@ fn refuse_to_overwrite_secrets(options: Options) {
 
 fn run(options: Options) {
   claim mask_log.calls.size <= 1
+  claim if succeeds { mask_log returned _ and write_counts returned _ }
   claim before mask_log(masker) {
     any read_secrets(_) returned listed {
       forms.are_all_in(masker.rules().patterns, listed)
