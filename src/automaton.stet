@@ -174,7 +174,6 @@ fn Automaton.add_child(edit self, parent: State, label: u8) {
   @nodes.push(Node { depth: node.depth + 1, fallback })
   @labels.push(label)
   @prefixes = proof_only(@prefixes + [@prefixes[parent] + [label]])
-  prove every other in 0..parent { @is_complete(other) } by { prove (old self).is_complete(other) }
 }
 
 pub fn Automaton.next(self, from: State, byte: u8) -> State {

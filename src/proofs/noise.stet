@@ -19,8 +19,6 @@ pub proof fn noise_byte_changes_nothing(before: [u8], byte: u8, after: [u8]) {
   if after.last() is some(last) {
     rest = after[..after.size - 1]
     noise_byte_changes_nothing(before, byte, rest)
-    reads_on(before + [byte] + rest, last)
-    reads_on(before + rest, last)
   }
 }
 

@@ -401,8 +401,8 @@ proof fn begins_inside(patterns: Automaton, was: Scanner, now: Scanner, byte: u8
   prove every count in 1..=track.head.size {
     now.is_real(track, count) and not reading(now.since(now.start(track, count))).ends_with_noise
   } by {
+    // The first track had read the same bytes, but for the last, and taken them for ordinary text.
     prove was.is_track(patterns, was.tracks[0])
-    prove count == 1 or was.is_real(was.tracks[0], count - 1)
     prove now.start(track, count) == was.start(was.tracks[0], count - 1)
     reading_moves(patterns, was, now, byte, now.start(track, count))
   }
@@ -487,9 +487,7 @@ proof fn closes(patterns: Automaton, was: Scanner, now: Scanner, byte: u8) {
 
   suffixes.begun_goes_on(patterns.patterns, was.after_escape(), byte)
   tracks_move(patterns, was, now, byte)
-  prove every start in now.resumed_at..first { reading(now.since(start)).ends_with_noise } by {
-    reading_moves(patterns, was, now, byte, start)
-  }
+  prove every start in now.resumed_at..first { reading(now.since(start)).ends_with_noise }
 }
 
 proof fn none_grows_earlier(patterns: Automaton, scanner: Scanner, earliest: Int) {
