@@ -36,7 +36,9 @@ Any form may be interrupted anywhere by CR, LF and color codes. A color code is 
 
 ## Speed and memory
 
-The tail that's held back is at most 64 KiB, plus 64 bytes for each byte of the longest form. On one 2 GHz core, a 200 MB log took 0.25 s with 20 secrets, which need under 2 MB of memory, and 1.1 s with 10,000, which need 80 MB. A log of nothing but matches ran at 30 MB/s.
+The tail that's held back is at most 64 KiB, plus 64 bytes for each byte of the longest form. On one 2 GHz core, a 200 MB log took 0.25 s with 20 secrets, which need under 2 MB of memory, and 1.1 s with 10,000, which need 80 MB. A log of nothing but matches ran at 15 to 20 MB/s. One binary secret of 1 MB needs 600 MB.
+
+A secret that begins with a long repeat can make it far slower, if the log has the same repeat among color codes. With one that began with 3,000 zero bytes, a log of colored `A`s ran at under 0.2 MB/s.
 
 ## What's proved, and what's only tested
 
@@ -50,7 +52,7 @@ These are proved from standard input to standard output, for every list, every l
 
 Also proved:
 - The mask is the first of the five that can't overlap a form in any text, and the list is refused for want of a mask only if there's none.
-- The counts aren't written until the whole log has been.
+- The counts aren't written until the whole log has been, and a run that succeeds skips neither.
 - A line break or a color code is stepped over wherever it's put, and a line break even inside a code.
 - The prefilter never skips the start of a match.
 - The range of base64 digits that's taken as a secret's own is exactly those whose six bits all come from it.
@@ -59,8 +61,8 @@ Also proved:
 The six are claims on `mask_log` and `run` in src/main.stet, and the size of the bound is one on `Masker.new`. To check what they say, read src/expected.stet, src/matching.stet and `reading` in src/noise.stet. The files in src/proofs/ only have the reasons.
 
 Where the proofs stop:
-- "A form" is whatever `forms.of` returns for a value that the parser read. That always includes the verbatim form. How the others are spelled is only tested, for every byte, against a model of the table above and against Python's encoders. Reading the values from the list is only tested too.
-- The numbers in the counts are only tested, against a slow model and for reads of many sizes. So is printing them.
+- "A form" is whatever `forms.of` returns for a value that the parser read. That always includes the verbatim form. How the others are spelled is only tested, for every byte, against a model of the table above and against Python's encoders. Reading the values from the list is only tested too, and so is that real terminals' color codes are the ones described above.
+- The numbers in the counts are only tested, against a slow model and for reads of many sizes. So are printing them and the exit codes.
 - That error messages show no secret is only tested.
 - The bound is on bytes of the log. Nothing is proved about other memory, or about time.
 - Outside the parser, nothing says that the program can't panic. Any index or sum that the compiler couldn't prove safe is checked at run time, and so is that matches arrive in the order of their ends. A panic drops the tail.
