@@ -6,12 +6,11 @@
 - **Is a wrap more than a line break?** Here it's only CR and LF. A wrap that adds an indent or a prefix, or that drops a space, isn't stepped over.
 - **Should a color code inside a match survive?** Here the mask replaces everything from the match's first byte to its last, since a code that's put back could itself spell part of a secret. So if a reset falls inside a match, the color stays on until the next one.
 - **Should the list be read as a .env file is?** Here a value is the rest of its line, and only LF ends a line. So `A=hunter2 # db` doesn't mask `hunter2`, `A="a\"b"` doesn't mask `a"b`, and a list whose lines end in CR alone is one long secret. None gets a warning. Such lines could be refused, or masked in both readings.
-- **Should each line of a secret be masked by itself?** Here only the whole secret is. So one line of a key is released, and so is all of it if the build indents it. Masking each line would also hide innocent ones, such as `}`.
 - **Should there be more masks?** Hundreds of binary secrets can rule out all five by their first and last bytes. A list of 1,000 random keys was refused. More candidates would put that off.
 - **Should it refuse to write over its own streams?** `--counts f > f` and `--counts f < f` replace that log with the counts, and exit with 0. `< f >> f` grows the file without end. Only the list of secrets is protected.
 
 ## Rules that must always hold
-1. No listed form of a secret reaches the output, even if color codes or line wraps interrupt it.
+1. No listed form of a secret reaches the output, even if color codes or line wraps interrupt it. Nor does any listed form of a line of 16 bytes or more of a UTF-8 secret, whatever is printed around it.
 2. The log and the counts are the same wherever the reads split the input.
 3. Overlapping matches become one mask that covers them all.
 4. Text that can no longer be part of a match is released at once, unchanged.

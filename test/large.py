@@ -46,6 +46,16 @@ def test_many_secrets_and_a_huge_one():
     assert open("counts").read() == "".join(f"S{i} {len(ENCODERS)}\n" for i in range(len(secrets)))
 
 
+def test_a_key_of_many_lines():
+    lines = [base64.b64encode(rng.randbytes(48)).decode() for _ in range(2_000)]
+    key = "\n".join(lines)
+    write_secrets([key + "\n"])
+    log = "".join(f"#8 0.412 {line}\n" for line in lines) + f"<{key}>"
+    result = subprocess.run(COMMAND, input=log.encode(), capture_output=True, check=True)
+    assert result.stdout == b"#8 0.412 ***\n" * len(lines) + b"<***>"
+    assert open("counts").read() == f"S0 {len(lines) + 1}\n"
+
+
 def test_flood(opening, filler, closing, size=50_000_000):
     """Sends a long stretch that all lies inside one mask."""
     write_secrets(["mysecret", "aaaaaaaa"])
@@ -54,6 +64,7 @@ def test_flood(opening, filler, closing, size=50_000_000):
 
 
 test_many_secrets_and_a_huge_one()
+test_a_key_of_many_lines()
 test_flood(b"mysec", b"\n", b"ret")
 test_flood(b"mysec", b"\x1b[0m", b"ret")
 test_flood(b"mysec\x1b[", b"1;", b"mret")
