@@ -187,6 +187,31 @@ test "without a good list, none of the log is written, and the message shows no 
   })
 }
 
+test "a list that could be misread is refused, with the line, the reason and the way out"
+    with scenarios {
+  (listed, line_number, reason) = each(
+    ("A=hunter2 # db\n", 1, "a # after a space or tab could start a comment"),
+    ("A=\"pa\\\"ss99\"\n", 1, "a backslash in quotes could be an escape"),
+    ("A=hunter2\rB=swordfish\r", 1, "a CR with text after it could end the line"),
+    ("A=hunter2\n# db\rB=swordfish\n", 2, "a CR with text after it could end the line"),
+  )
+
+  way_out = "NAME:base64=VALUE takes any value literally"
+  with_secrets(listed, () => {
+    expect run_command("secrets", input: "hunter2 pa\"ss99 swordfish.\n") == CommandResult {
+      exit_code: 2,
+      stderr: "logmask: line {line_number} of the secrets: {reason}; {way_out}\n",
+    }
+  })
+}
+
+test "CRLF, and a # or a backslash that has only one meaning, are accepted" with scenarios {
+  with_secrets("# the # list\r\nA=ab#cd\r\nB=pa\\ss\r\nC:base64=aHVudGVyMiAjIGRi\r\n", () => {
+    expect run_command("secrets", input: "ab#cd, pa\\ss, hunter2 # db, hunter2.\n")
+      == CommandResult { stdout: "***, ***, ***, hunter2.\n", stderr: "A 1\nB 1\nC 1\n" }
+  })
+}
+
 test "an empty list passes the log through, with a warning" with scenarios {
   with_secrets("", () => {
     expect run_command("secrets", input: "a\n") == CommandResult {
