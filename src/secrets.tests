@@ -51,3 +51,42 @@ test refusal {
   `A=""`               => (1, :empty_value)
   "A:base64=Cg=="      => (1, :empty_value)
 }
+
+// Every text of up to this many of the bytes that another reader of lists might treat specially.
+fn awkward_texts(max_size: Int) -> List<Text> {
+  if max_size == 0 { return [""] }
+  var texts: List<Text> = [""]
+  for rest in awkward_texts(max_size - 1) {
+    for first in "a \t\r#\"'\\".chars { texts.push("{first}{rest}") }
+  }
+
+  texts
+}
+
+fn has_text_after_cr(line: Str) -> Bool {
+  line.split('\r').list()[1..].any(part => not part.is_blank())
+}
+
+test "a value is masked as it's written, unless it could be misread or is empty" {
+  for written in awkward_texts(5) {
+    value = written.trim()
+    is_quoted = value.size > 1 and ["'", `"`].any(q => value.starts_with(q) and value.ends_with(q))
+    is_empty = value.size == if is_quoted { 2 } else { 0 }
+    could_be_misread = written.replace("\t", " ").contains(" #")
+      or is_quoted and value.has('\\')
+      or has_text_after_cr(written)
+
+    file = "A=b\r\nB={written}\nC=d"
+    if is_empty or could_be_misread {
+      expect parse(file) fails BadLine { line_number: 2, .. }
+    } else {
+      expect parse(file)[1].values.has(copy value.bytes)
+    }
+  }
+}
+
+test "a comment is skipped, unless a CR in it could hide a secret's line" {
+  for text in awkward_texts(4) {
+    expect (refusal("#{text}\nA=b") is not none) == has_text_after_cr(text)
+  }
+}
