@@ -5,7 +5,6 @@
 - **What if color codes or line breaks interrupt a possible match without end?** The tail can't be both kept and bounded, and releasing it could show most of a secret. So at the bound it's masked, though it may be innocent.
 - **Is a wrap more than a line break?** Here it's only CR and LF. A wrap that adds an indent or a prefix, or that drops a space, isn't stepped over.
 - **Should a color code inside a match survive?** Here the mask replaces everything from the match's first byte to its last, since a code that's put back could itself spell part of a secret. So if a reset falls inside a match, the color stays on until the next one.
-- **Should the list be read as a .env file is?** Here a value is the rest of its line, and only LF ends a line. So `A=hunter2 # db` doesn't mask `hunter2`, `A="a\"b"` doesn't mask `a"b`, and a list whose lines end in CR alone is one long secret. None gets a warning. Such lines could be refused, or masked in both readings.
 - **Should there be more masks?** Hundreds of binary secrets can rule out all five by their first and last bytes. A list of 1,000 random keys was refused. More candidates would put that off.
 - **Should it refuse to write over its own streams?** `--counts f > f` and `--counts f < f` replace that log with the counts, and exit with 0. `< f >> f` grows the file without end. Only the list of secrets is protected.
 

@@ -19,6 +19,13 @@ The exit code is 0 whether or not anything was masked, 2 for bad arguments, a ba
 
 It's a file or a pipe, with a `NAME=VALUE` on each line. For a secret that's binary or has several lines, write `NAME:base64=VALUE`. Blank lines and lines that start with `#` are skipped. Names are unique, and made of letters, digits, `_`, `-` and `.`.
 
+Rather than guess what was meant, it refuses a list in which:
+- a `NAME=VALUE` line has a space or tab directly before a `#`, even within quotes;
+- such a value, once trimmed, is in matching quotes of either kind and has a backslash; or
+- any line, even a comment, has a CR with something other than white space after it.
+
+`NAME:base64=VALUE` takes any value literally. CRLF lists, `A=ab#cd` and `A=pa\ss` are fine as they are.
+
 A build may indent a key, or put a prefix on each of its lines. So a value is also split at every CR and LF, and each line is masked by itself, without the white space around it and in every form. Those masks count for its secret. There are two limits:
 - The value has to be valid UTF-8. A binary one is only masked whole.
 - The trimmed line has to have 16 bytes or more, not counting color codes. A shorter one, such as `}` or the last few digits of a key, is only masked as part of the whole value.

@@ -35,9 +35,7 @@ fn read_secrets(file: Path) -> List<Secret> {
     fail Failure.bad_input("can't read the file of secrets: {e.reason}")
   }
 
-  secrets.parse(contents) catch e {
-    fail Failure.bad_input("line {e.line_number} of the secrets: {e.problem.message}")
-  }
+  secrets.parse(contents) catch e { fail Failure.bad_input(e.message()) }
 }
 
 // The bytes that a read gave. It has none if it failed or met the end of the input.

@@ -8,23 +8,32 @@ import ./noise
 pub data Secret { name: Text, values: List<List<u8>> }
 
 // No message has any of the line's text, since even what looks like a name may be a stray secret.
-pub table Problem | message: LogLine {
+pub table Problem | message: LogLine                                 | is_ambiguity: Bool = false {
   bad_line        | "expected NAME=VALUE or NAME:base64=VALUE"
   bad_name        | "a name is made of letters, digits, '_', '-' and '.'"
   repeated_name   | "this name is already in use"
   bad_base64      | "the value isn't base64"
   empty_value     | "the value has nothing to mask"
+  maybe_comment   | "a # after a space or tab could start a comment" | true
+  maybe_escape    | "a backslash in quotes could be an escape"       | true
+  maybe_line_end  | "a CR with text after it could end the line"     | true
 }
 
 pub data BadLine { line_number: Int, problem: Problem }
+
+pub fn BadLine.message(self) -> Text {
+  advice = if @problem.is_ambiguity { "; NAME:base64=VALUE takes any value literally" } else { "" }
+  "line {@line_number} of the secrets: {@problem.message}{advice}"
+}
 
 const name_bytes = ascii_set_where(c => c is 'a'..='z' | 'A'..='Z' | '0'..='9' | '_' | '-' | '.')
 
 pub fn parse(file: [u8]) -> List<Secret> fails BadLine {
   var secrets = List<Secret>(), names = Set<Text>()
   for index, line in file.lines() {
-    if line.trim().is_empty() or line.starts_with("#") { continue }
     line_number = index + 1
+    if line.trim_end().has('\r') { fail BadLine { line_number, problem: :maybe_line_end } }
+    if line.trim().is_empty() or line.starts_with("#") { continue }
     secret = parse_line(line) catch problem { fail BadLine { line_number, problem } }
     if names.has(secret.name) { fail BadLine { line_number, problem: :repeated_name } }
     names.add(secret.name)
@@ -42,6 +51,8 @@ fn parse_line(line: [u8]) -> Secret fails Problem {
   if not written.is_empty() and written.all(byte => byte == '=') { fail :bad_line }
 
   encoded_name = label.strip_suffix(":base64")
+  if encoded_name is none and (line.contains(" #") or line.contains("\t#")) { fail :maybe_comment }
+
   name = encoded_name else label
   if name.is_empty() or name.skip(0, name_bytes) < name.size { fail :bad_name }
 
@@ -63,9 +74,10 @@ fn parse_line(line: [u8]) -> Secret fails Problem {
 
 // The spaces or quotes around a value may or may not belong to it. A wrong guess would leak the
 // secret, so this returns both readings.
-fn readings(written: [u8]) -> List<List<u8>> {
+fn readings(written: [u8]) -> List<List<u8>> fails Problem {
   var bare = written.trim()
   if bare.size >= 2 and bare[0] is '"' | '\'' and bare[bare.size - 1] == bare[0] {
+    if bare.has('\\') { fail :maybe_escape }
     bare = bare[1..bare.size - 1]
   }
 

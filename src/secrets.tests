@@ -16,6 +16,21 @@ test described {
   `A="b'`             => `A<"b'>`
 }
 
+fn has_text_after_cr(line: [u8]) -> Bool {
+  line.split('\r').list()[1..].any(part => not part.trim().is_empty())
+}
+
+fn is_quoted(value: [u8]) -> Bool {
+  value.size > 1 and ["'", `"`].any(quote => value.starts_with(quote) and value.ends_with(quote))
+}
+
+// Whether README.md's rules refuse this as the VALUE of a NAME=VALUE.
+fn could_be_misread(written: [u8]) -> Bool {
+  written.replace("\t", " ").contains(" #")
+    or is_quoted(written.trim()) and written.has('\\')
+    or has_text_after_cr(written)
+}
+
 test "however a value is listed, it's also read without the space around it" (middle: List<u8>) {
   bare = concat(["<", middle.filter(byte => byte != '\n'), ">"])
   for before in ["", " ", "\t ", "\n"] {
@@ -27,8 +42,12 @@ test "however a value is listed, it's also read without the space around it" (mi
       }
 
       for line in lines {
-        values = parse(line)[0].values
-        expect values.has(padded) and values.has(bare)
+        if line.strip_prefix("A=") is some(written) and could_be_misread(written) {
+          expect parse(line) fails BadLine { line_number: 1, .. }
+        } else {
+          values = parse(line)[0].values
+          expect values.has(padded) and values.has(bare)
+        }
       }
     }
   }
@@ -50,6 +69,9 @@ test refusal {
   "A="                 => (1, :empty_value)
   `A=""`               => (1, :empty_value)
   "A:base64=Cg=="      => (1, :empty_value)
+  "A='b\t#c'"          => (1, :maybe_comment)
+  `A= 'b\c' `          => (1, :maybe_escape)
+  "A:base64=YW\rJj"    => (1, :maybe_line_end)
 }
 
 // Every text of up to this many of the bytes that another reader of lists might treat specially.
@@ -63,21 +85,12 @@ fn awkward_texts(max_size: Int) -> List<Text> {
   texts
 }
 
-fn has_text_after_cr(line: Str) -> Bool {
-  line.split('\r').list()[1..].any(part => not part.is_blank())
-}
-
 test "a value is masked as it's written, unless it could be misread or is empty" {
   for written in awkward_texts(5) {
     value = written.trim()
-    is_quoted = value.size > 1 and ["'", `"`].any(q => value.starts_with(q) and value.ends_with(q))
-    is_empty = value.size == if is_quoted { 2 } else { 0 }
-    could_be_misread = written.replace("\t", " ").contains(" #")
-      or is_quoted and value.has('\\')
-      or has_text_after_cr(written)
-
+    is_empty = value.size == if is_quoted(value) { 2 } else { 0 }
     file = "A=b\r\nB={written}\nC=d"
-    if is_empty or could_be_misread {
+    if is_empty or could_be_misread(written) {
       expect parse(file) fails BadLine { line_number: 2, .. }
     } else {
       expect parse(file)[1].values.has(copy value.bytes)
