@@ -27,6 +27,15 @@ test "each kind of form is masked" with scenarios {
   })
 }
 
+test "a secret is masked as JSON spells it" with scenarios {
+  with_secrets("A=café-42x\nB=key🔑\"9z\nC:base64=bsOpCHgMeXo=\n", () => {
+    log = `["caf\u00e9-42x", "key\ud83d\udd11\"9z", `
+      + `"né\bx\fyz", "n\u00e9\bx\fyz", "né\u0008x\u000cyz"]`
+    expect run_command("secrets", input: log)
+      == CommandResult { stdout: `["***", "***", "***", "***", "***"]`, stderr: "A 1\nB 1\nC 3\n" }
+  })
+}
+
 test "a secret is masked when a wrap falls inside a color code" with scenarios {
   with_secrets("A=hunter2", () => {
     // This is from grep --color=always hun | fold -w 18.
