@@ -40,3 +40,10 @@ test "any secret gets the listed forms and no others" (picks: List<u8>) {
     expect has_the_listed_forms(picks)
   }
 }
+
+// Drawn bytes are seldom UTF-8.
+test "any text gets the listed forms and no others" (text: Text) {
+  for ending in ["~", "\u{7f}", "\u{8}é\u{c}", "\u{ffff}\u{10000}"] {
+    expect has_the_listed_forms(text + ending)
+  }
+}

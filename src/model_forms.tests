@@ -17,8 +17,28 @@ fn rewritten(secret: [u8], rules: [(u8, Str)], other: fn(u8) -> List<u8>) -> Lis
   })
 }
 
+fn unit_escape(unit: Int) -> List<u8> {
+  digits = "0123456789abcdef"
+  concat([`\u`, hex(u8(unit / 256), digits), hex(u8(unit % 256), digits)])
+}
+
+fn backslashed(secret: [u8], more_rules: [(u8, Str)]) -> List<u8> {
+  rules: List<(u8, Str)> = [('\\', `\\`), ('"', `\"`), (10, `\n`), (13, `\r`), (9, `\t`)]
+  rewritten(secret, rules + more_rules, byte => if byte < 32 { unit_escape(byte) } else { [byte] })
+}
+
+fn json(secret: [u8]) -> List<u8> { backslashed(secret, [(8, `\b`), (12, `\f`)]) }
+
+fn ascii_json(secret: Str) -> List<u8> {
+  secret.char_list().flat_map(char => {
+    code = Int(char)
+    if code < 0x7f { return json("{char}") }
+    if code <= 0xffff { return unit_escape(code) }
+    unit_escape(0xd800 + (code - 0x10000) / 1024) + unit_escape(0xdc00 + code % 1024)
+  })
+}
+
 fn escaped(secret: [u8]) -> List<List<u8>> {
-  backslashes: List<(u8, Str)> = [('\\', `\\`), ('"', `\"`), (10, `\n`), (13, `\r`), (9, `\t`)]
   entities: List<(u8, Str)> = [
     ('&', "&amp;"),
     ('<', "&lt;"),
@@ -29,9 +49,8 @@ fn escaped(secret: [u8]) -> List<List<u8>> {
 
   [
     copy secret,
-    rewritten(secret, backslashes, byte => {
-      if byte < 32 { concat([`\u00`, hex(byte, "0123456789abcdef")]) } else { [byte] }
-    }),
+    backslashed(secret, []),
+    json(secret),
     rewritten(secret, [], byte => {
       if unreserved.bytes.has(byte) { [byte] } else { concat(["%", hex(byte, "0123456789ABCDEF")]) }
     }),
@@ -65,6 +84,7 @@ fn encoded(secret: [u8], bytes_before: Int, alphabet: [u8]) -> List<List<u8>> {
 
 pub fn of(secret: [u8]) -> List<List<u8>> {
   var forms = escaped(secret)
+  if secret.utf8() is some(text) { forms.push(ascii_json(text)) }
   for last_digits in ["+/", "-_"] {
     for bytes_before in 0..3 {
       forms.append(encoded(secret, bytes_before, concat([unreserved[..62], last_digits])))

@@ -1,6 +1,7 @@
 #!/usr/bin/env python3
 """Checks the built program against other people's encoders, for every form and every byte."""
 import base64
+import contextlib
 import csv
 import html
 import io
@@ -18,13 +19,17 @@ SECRETS = [b"k%03d" % byte + b"x" * (byte % 5) + bytes([byte]) + b"'\"\\&z" for 
 SECRETS += [b"all" + bytes(range(256)) + b"z"]
 SECRETS += ["pässwörd-密码".encode(), b"q''\"\"\\\\q", b"\xfb\xef\xbe\xff\xff\xff\xfb\xef\xbe"]
 
+# Text with each character up to U+00FF, and with those where UTF-8 or UTF-16 changes its length.
+CODES = [*range(0x80, 0x100), 0x7FF, 0x800, 0xD7FF, 0xE000, 0xFFFF, 0x10000, 0x1F511, 0x10FFFF]
+SECRETS += [f"k{chr(code)}\b\f\x7f\\b\"z".encode() for code in CODES]
+
 
 def on_text(encode):
     return lambda secret: encode(secret.decode("latin-1")).encode("latin-1")
 
 
 def backslash(text):
-    # README.md lists \u0008 and \u000c, where JSON also allows \b and \f.
+    # The Backslash form has \u0008 and \u000c, where Python writes \b and \f.
     spelled_out = {r"\b": r"\u0008", r"\f": r"\u000c"}
     quoted = json.dumps(text, ensure_ascii=False)[1:-1]
     return re.sub(r"\\.", lambda escape: spelled_out.get(escape[0], escape[0]), quoted)
@@ -48,6 +53,7 @@ def doubled(quote):
 ESCAPINGS = [
     lambda secret: secret,
     on_text(backslash),
+    on_text(lambda text: json.dumps(text, ensure_ascii=False)[1:-1]),
     lambda secret: urllib.parse.quote_from_bytes(secret, safe="").encode(),
     on_text(lambda text: html.escape(text).replace("&#x27;", "&#39;")),
     on_text(shell_quote),
@@ -60,6 +66,9 @@ def cases(secret):
     """Yields what comes before the mask, what it has to hide, and what comes after it."""
     for escape in ESCAPINGS:
         yield b"", escape(secret), b""
+
+    with contextlib.suppress(UnicodeDecodeError):
+        yield b"", json.dumps(secret.decode())[1:-1].encode(), b""
 
     for encode in [base64.b64encode, base64.urlsafe_b64encode]:
         for lead in [b"", b"u", b"u:", b"us:"]:
