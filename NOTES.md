@@ -1,7 +1,6 @@
 # Notes
 
 ## Open questions about the spec
-- **Which escapings and which encoding?** SPEC.md names none. The escapings here are modeled on those that build tools print, and the six-bit encoding is base64. Some real spellings aren't among them, such as JSON's `\b`, `\f` and `\u00e9`, and percent escapes in lower case. So Python's `json.dumps` prints a password with an `é` in it unmasked. Each could be added as another escaping.
 - **What if color codes or line breaks interrupt a possible match without end?** The tail can't be both kept and bounded, and releasing it could show most of a secret. So at the bound it's masked, though it may be innocent.
 - **Is a wrap more than a line break?** Here it's only CR and LF. A wrap that adds an indent or a prefix, or that drops a space, isn't stepped over.
 - **Should a color code inside a match survive?** Here the mask replaces everything from the match's first byte to its last, since a code that's put back could itself spell part of a secret. So if a reset falls inside a match, the color stays on until the next one.

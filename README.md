@@ -36,6 +36,8 @@ A build may indent a key, or put a prefix on each of its lines. So a value is al
 |-|-|
 | Verbatim | Nothing |
 | Backslash | `\\`, `\"`, `\n`, `\r`, `\t`, and `\u001b` and the like for other bytes below 0x20 |
+| JSON | As Backslash, but with `\b` and `\f` for bytes 8 and 12 |
+| ASCII JSON | As JSON, but with `\u00e9` and the like for each character from U+007F up, and a surrogate pair above U+FFFF. Only valid UTF-8 has this form |
 | Percent | `%2F` and the like, for all but letters, digits and `-._~` |
 | Entity | `&amp;`, `&lt;`, `&gt;`, `&quot;` and `&#39;` |
 | Shell quote | `'` becomes `'\''` |
