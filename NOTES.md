@@ -5,7 +5,6 @@
 - **Is a wrap more than a line break?** Here it's only CR and LF. A wrap that adds an indent or a prefix, or that drops a space, isn't stepped over.
 - **Should a color code inside a match survive?** Here the mask replaces everything from the match's first byte to its last, since a code that's put back could itself spell part of a secret. So if a reset falls inside a match, the color stays on until the next one.
 - **Should there be more masks?** Hundreds of binary secrets can rule out all five by their first and last bytes. A list of 1,000 random keys was refused. More candidates would put that off.
-- **Should it refuse to write over its own streams?** `--counts f > f` and `--counts f < f` replace that log with the counts, and exit with 0. `< f >> f` grows the file without end. Only the list of secrets is protected.
 
 ## Rules that must always hold
 1. No listed form of a secret reaches the output, even if color codes or line wraps interrupt it. Nor does any listed form of a line of 16 bytes or more of a UTF-8 secret, whatever is printed around it.
@@ -14,6 +13,7 @@
 4. Text that can no longer be part of a match is released at once, unchanged.
 5. The tail that's held back is bounded, whatever the log contains.
 6. The counts and the error messages never show a secret.
+7. A refused run writes no log and no counts, changes no file, and shows no secret or path.
 
 ## Other rules that a user would notice
 - Matches that only touch get a mask each.
@@ -31,3 +31,4 @@
 - In the counts, a name that contains a form of any secret is replaced by the mask. A count is always shown, even if its digits happen to be a secret.
 - An error message never quotes a path or an unknown option, since either could be a secret.
 - `--counts` may not name the list of secrets.
+- Only the exact names `/dev/stdout` and `/dev/stderr` may send the counts to the log's file. So `--counts /dev/fd/1 > f` is refused.

@@ -15,6 +15,8 @@ The log goes to standard output. When it ends, the number of masks that hid each
 
 The exit code is 0 whether or not anything was masked, 2 for bad arguments, a bad list or a failed read, and 3 if the log or the counts couldn't be written.
 
+It also exits with 2, before it reads the log, if standard input and output are one regular file, or if `--counts` names the regular file that's either of them, by any path. But `--counts /dev/stdout` and `--counts /dev/stderr` add the counts after the log, even under `> f 2>&1`.
+
 ## The list of secrets
 
 It's a file or a pipe, with a `NAME=VALUE` on each line. For a secret that's binary or has several lines, write `NAME:base64=VALUE`. Blank lines and lines that start with `#` are skipped. Names are unique, and made of letters, digits, `_`, `-` and `.`.

@@ -18,6 +18,9 @@ claim never uses Stdout except [mask_log, cli.read, cli.report, write_counts]
 // Only the masker reads standard input, unless that's named as the list of secrets.
 claim never uses Stdin except [mask_log, read_secrets]
 
+// Nothing but the counts changes a file.
+claim never uses files except [files.read, write_counts]
+
 // Copies a build log from standard input to standard output, and masks the secrets in it.
 data Options {
   secrets: cli.File,  // a file with a line for each secret: NAME=VALUE or NAME:base64=VALUE
@@ -111,6 +114,27 @@ fn refuse_to_overwrite_secrets(options: Options) {
   }
 }
 
+fn is_same_regular_file(first: Path, second: Path) -> Bool {
+  (io.is_same_file(first, second) and io.stat(first)?.kind == :file) catch e {
+    fail Failure.bad_input("can't tell whether the log would be overwritten: {e.reason}")
+  }
+}
+
+fn refuse_to_overwrite_log(options: Options) {
+  if is_same_regular_file("/dev/stdin", "/dev/stdout") {
+    fail Failure.bad_input("standard input and output are the same file")
+  }
+
+  // These two add the counts to their stream, even if that goes to a file.
+  counts = options.counts else return
+  if counts.text() is "/dev/stdout" | "/dev/stderr" { return }
+
+  path = counts.path()
+  if is_same_regular_file(path, "/dev/stdin") or is_same_regular_file(path, "/dev/stdout") {
+    fail Failure.bad_input("--counts would overwrite the log")
+  }
+}
+
 fn run(options: Options) {
   claim mask_log.calls.size <= 1
   claim if succeeds { mask_log returned _ and write_counts returned _ }
@@ -119,6 +143,11 @@ fn run(options: Options) {
       forms.are_all_in(masker.rules().patterns, listed)
         and forms.are_only(masker.rules().patterns, listed)
     }
+  }
+
+  // A run that's refused reads none of the log, and so it writes no log and no counts.
+  claim before mask_log(_) {
+    refuse_to_overwrite_secrets(options) returned _ and refuse_to_overwrite_log(options) returned _
   }
 
   // The counts are written only after the whole log, and no name in them has a pattern in it.
@@ -131,6 +160,7 @@ fn run(options: Options) {
   }
 
   refuse_to_overwrite_secrets(options)
+  refuse_to_overwrite_log(options)
   listed = read_secrets(options.secrets.path())
   if listed.is_empty() {
     io.print_error("logmask: no secrets are listed, so nothing is masked")
