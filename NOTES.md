@@ -1,10 +1,8 @@
 # Notes
 
 ## Open questions about the spec
-- **What if color codes or line breaks interrupt a possible match without end?** The tail can't be both kept and bounded, and releasing it could show most of a secret. So at the bound it's masked, though it may be innocent.
-- **Is a wrap more than a line break?** Here it's only CR and LF. A wrap that adds an indent or a prefix, or that drops a space, isn't stepped over.
-- **Should a color code inside a match survive?** Here the mask replaces everything from the match's first byte to its last, since a code that's put back could itself spell part of a secret. So if a reset falls inside a match, the color stays on until the next one.
-- **Should there be more masks?** Hundreds of binary secrets can rule out all five by their first and last bytes. A list of 1,000 random keys was refused. More candidates would put that off.
+- **Should `> f 2> f` be refused too?** That opens the file twice, so counts on standard error overwrite the start of the log. It's the same file as under `> f 2>&1`, which has to work, so both are accepted.
+- **Should the ASCII JSON form count toward the tail's bound?** Here it does, as every form does. It can be the longest form of a secret that has control characters. Then the bound is higher than without it, so a partial match has to stretch further before it's masked. Whole matches aren't affected.
 
 ## Rules that must always hold
 1. No listed form of a secret reaches the output, even if color codes or line wraps interrupt it. Nor does any listed form of a line of 16 bytes or more of a UTF-8 secret, whatever is printed around it.
@@ -16,9 +14,12 @@
 7. A refused run writes no log and no counts, changes no file, and shows no secret or path.
 
 ## Other rules that a user would notice
+- A partial match that color codes or line breaks stretch past the tail's bound is masked, though it may be innocent.
+- A wrap is only CR and LF. One that adds an indent or a prefix, or that drops a space, isn't stepped over.
+- A color code inside a match goes with it. So if that's a reset, the color stays on until the next one.
 - Matches that only touch get a mask each.
 - A mask counts once for each secret that it hides. One that's written because the tail reached its bound counts only if the match is then completed.
-- The mask is `***`, unless that could be part of a form, as when a secret starts or ends with `*`. Then it's the first of `###`, `~~~`, `███` and `¤¤¤` that couldn't. If they all could, the list is refused.
+- The mask is `***`, unless that could be part of a form, as when a secret or one of its long lines starts or ends with `*`. Then it's the first of `###`, `~~~`, `███` and `¤¤¤` that couldn't. If they all could, the list is refused.
 - A match may begin or end inside a color code, and then that part of the code is masked.
 - A line that ends with the start of a form is held from there, with its line break, until more text comes. No timer releases it.
 - At the end of the input, a partial match is released unchanged. After a failed read or a signal it's dropped, and no counts are written.

@@ -51,14 +51,14 @@ Any form may be interrupted anywhere by CR, LF and color codes. A color code is 
 
 ## Speed and memory
 
-The tail that's held back is at most 64 KiB, plus 64 bytes for each byte of the longest form. On one 2 GHz core, a 200 MB log took 0.25 s with 20 secrets, which need under 2 MB of memory, and 1.1 s with 10,000, which need 80 MB. A log of nothing but matches ran at 15 to 20 MB/s. One binary secret of 1 MB needs 600 MB.
+The tail that's held back is at most 64 KiB, plus 64 bytes for each byte of the longest form. On one 2 GHz core, a 200 MB log took 0.25 s with 20 secrets, which need under 2 MB of memory, and 1.1 s with 10,000, which need 80 MB. A log of nothing but matches ran at 15 to 20 MB/s. One binary secret of 1 MB needs about 600 MB. A 1 MB key of 13,000 lines needs 450 MB, and takes 3 s to start.
 
 A secret that begins with a long repeat can make it far slower, if the log has the same repeat among color codes. With one that began with 3,000 zero bytes, a log of colored `A`s ran at under 0.2 MB/s.
 
 ## What's proved, and what's only tested
 
 These are proved from standard input to standard output, for every list, every log and every way that the reads split it. The numbers are those of the rules in NOTES.md.
-1. No form of a secret can be read from any part of the log that's written, even with its color codes and line breaks taken out. That holds after every write, so a failure or a signal can't break it.
+1. No form of a secret, or of a line of 16 bytes or more of a UTF-8 secret, can be read from any part of the log that's written, even with its color codes and line breaks taken out. That holds after every write, so a failure or a signal can't break it.
 2. The finished log depends only on the list and the whole input, and not on the reads.
 3. Every match is hidden, and each run of overlapping matches gets one mask. The only other text that's hidden is a partial match that has passed the bound on the tail. All other bytes come out once, in order.
 4. Whenever the program waits for input, all that it holds back lies in a stretch that's still the start of a form.
@@ -68,6 +68,8 @@ These are proved from standard input to standard output, for every list, every l
 Also proved:
 - The mask is the first of the five that can't overlap a form in any text, and the list is refused for want of a mask only if there's none.
 - The counts aren't written until the whole log has been, and a run that succeeds skips neither.
+- Only those forms are watched for, so a shorter line, or a line of a binary value, is no match by itself.
+- The log isn't read or written unless the list and the files have been accepted, and only writing the counts changes a file.
 - A line break or a color code is stepped over wherever it's put, and a line break even inside a code.
 - The prefilter never skips the start of a match.
 - The range of base64 digits that's taken as a secret's own is exactly those whose six bits all come from it.
@@ -76,10 +78,10 @@ Also proved:
 The six are claims on `mask_log` and `run` in src/main.stet, and the size of the bound is one on `Masker.new`. To check what they say, read src/expected.stet, src/matching.stet and `reading` in src/noise.stet. The files in src/proofs/ only have the reasons.
 
 Where the proofs stop:
-- "A form" is whatever `forms.of` returns for a value that the parser read. That always includes the verbatim form. How the others are spelled is only tested, for every byte, against a model of the table above and against Python's encoders. Reading the values from the list is only tested too, and so is that real terminals' color codes are the ones described above.
+- "A form" is whatever `forms.of` returns for a value that the parser read, or for one of its long lines. That always includes the verbatim form. How the others are spelled is only tested, for every byte, against a model of the table above and against Python's encoders. Reading the values from the list is only tested too, and so is that real terminals' color codes are the ones described above.
 - The numbers in the counts are only tested, against a slow model and for reads of many sizes. So are printing them and the exit codes.
-- That error messages show no secret is only tested.
+- Which lists and which files are refused is only tested, and so is that error messages show no secret or path. The streams' files are found through /dev/stdin and /dev/stdout, so they aren't protected on a system without those.
 - The bound is on bytes of the log. Nothing is proved about other memory, or about time.
 - Outside the parser, nothing says that the program can't panic. Any index or sum that the compiler couldn't prove safe is checked at run time, and so is that matches arrive in the order of their ends. A panic drops the tail.
 
-Tests also compare the output with the slow model's after every read, and run the built program on live pipes, with 10,000 secrets, with one of 100 KB, under floods of noise, and with SIGINT, SIGTERM and SIGHUP.
+Tests also compare the output with the slow model's after every read, and run the built program on live pipes, with 10,000 secrets, with one of 100 KB, with a key of 2,000 lines, with its streams redirected to files, under floods of noise, and with SIGINT, SIGTERM and SIGHUP.
