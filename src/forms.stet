@@ -96,7 +96,13 @@ pub fn of(secret: [u8]) -> List<List<u8>> {
 fn texts_of(secret: Secret) -> List<List<u8>> {
   claim every text: List<u8> { result.has(text) == is_text_of(secret, text) }
 
-  Set.of(secret.values + secret.values.flat_map(value => long_lines(value))).into_list()
+  lines = secret.values.flat_map(value => long_lines(value))
+  prove every line in lines { is_text_of(secret, line) }
+  prove every value in secret.values {
+    every text: List<u8> { not is_long_line_of(value, text) or lines.has(text) }
+  }
+
+  Set.of(secret.values + lines).into_list()
 }
 
 fn long_lines(value: [u8]) -> List<List<u8>> {
