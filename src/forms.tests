@@ -1,17 +1,17 @@
 import ./model_forms
 
 test "forms are distinct, and none is empty" (secret: List<u8>) {
-  forms = of(secret)
+  forms = of(secret, each(Scope.all))
   expect Set.of(forms).size == forms.size and not forms.any(form => form.is_empty())
 }
 
 test "a secret's line breaks are stripped only after it's escaped" {
-  forms = of("a\nb")
+  forms = of("a\nb", each(Scope.all))
   for form in ["ab", `a\nb`, "a%0Ab"] { expect forms.has(copy form.bytes) }
 }
 
 fn has_the_listed_forms(secret: [u8]) -> Bool {
-  Set.of(of(secret)) == Set.of(model_forms.of(secret))
+  Scope.all.all(scope => Set.of(of(secret, scope)) == Set.of(model_forms.of(secret, scope)))
 }
 
 test "every byte gets the listed forms, wherever it lies in a group of three" {

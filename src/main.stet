@@ -1,4 +1,4 @@
-// logmask SECRETS [--counts FILE]
+// logmask SECRETS [--counts FILE] [--basic]
 //
 // Copies standard input to standard output as it arrives, with the listed secrets masked.
 import cli
@@ -6,7 +6,7 @@ import io
 import system
 import unix { Stderr }
 import ./expected
-import ./forms
+import ./forms { Scope }
 import ./masker { Masker }
 import ./masks
 import ./secrets { Secret }
@@ -25,9 +25,17 @@ claim never uses files except [files.read, write_counts]
 data Options {
   secrets: cli.File,  // a file with a line for each secret: NAME=VALUE or NAME:base64=VALUE
   counts: cli.File?,  // write the count for each secret here, and not to standard error
+  // for very large lists: only the basic forms, with no hex, other spellings or second layer
+  basic: Bool,
 }
 
 Options is cli.Cli { secrets as "SECRETS" }
+
+fn Options.scope(self) -> Scope {
+  claim (result is :basic) == @basic
+
+  if @basic { :basic } else { :full }
+}
 
 // The ways that a run can fail. Each one holds the message for the user. That never has an argument
 // in it, since a path may contain a secret, and a secret may be passed in place of a path.
@@ -140,8 +148,8 @@ fn run(options: Options) {
   claim if succeeds { mask_log returned _ and write_counts returned _ }
   claim before mask_log(masker) {
     any read_secrets(_) returned listed {
-      forms.are_all_in(masker.rules().patterns, listed)
-        and forms.are_only(masker.rules().patterns, listed)
+      forms.are_all_in(masker.rules().patterns, listed, options.scope())
+        and forms.are_only(masker.rules().patterns, listed, options.scope())
     }
   }
 
@@ -166,7 +174,7 @@ fn run(options: Options) {
     io.print_error("logmask: no secrets are listed, so nothing is masked")
   }
 
-  patterns = forms.patterns_for(listed)
+  patterns = forms.patterns_for(listed, options.scope())
   mask = masks.choose(patterns) else fail Failure.bad_input("every mask could be part of a secret")
   masker = Masker.new(patterns, listed.size, mask)
 

@@ -7,46 +7,83 @@ import ./automaton { Pattern }
 import ./model
 import ./model_forms
 
-// Runs a test's commands on a machine whose file "secrets" has this text.
-fn with_secrets(listed: Str, scene: fn()) {
-  scenarios.run(main, autostart: false, files: [("secrets", listed)], scene)
+// The command, with or without --basic.
+data Tool { scope: Scope }
+
+fn Tool.option(self) -> Str {
+  if @scope is :basic { "--basic" } else { "" }
 }
 
-fn masked(log: Str) -> Text { run_command("secrets", input: log).stdout }
+fn Tool.run(self, arguments: Str, input: [u8] = []) -> CommandResult {
+  run_command("{@option()} {arguments}", input)
+}
+
+fn Tool.start(self, arguments: Str) -> scenarios.HostProcess {
+  start_command("{@option()} {arguments}")
+}
+
+fn Tool.masked(self, log: Str) -> Text { @run("secrets", input: log).stdout }
+
+// Runs a test's commands on a machine whose file "secrets" has this text.
+fn with_scope(scope: Scope, listed: Str, scene: fn(Tool)) {
+  scenarios.run(main, autostart: false, files: [("secrets", listed)], () => scene(Tool { scope }))
+}
+
+// The same, both with and without --basic.
+fn with_secrets(listed: Str, scene: fn(Tool)) { with_scope(each(Scope.all), listed, scene) }
 
 test "each kind of form is masked" with scenarios {
-  with_secrets("DB=p@ss\"w'rd\nKEY:base64=bGluZTEKbGluZTI=\n", () => {
-    expect masked(`login p@ss"w'rd ok`) == "login *** ok"
-    expect masked(`{"pw":"p@ss\"w'rd"}`) == `{"pw":"***"}`
-    expect masked("db://me:p%40ss%22w%27rd@host") == "db://me:***@host"
-    expect masked("<b>p@ss&quot;w&#39;rd</b>") == "<b>***</b>"
-    expect masked(`+ login 'p@ss"w'\''rd'`) == "+ login '***'"
-    expect masked("Basic bWU6cEBzcyJ3J3Jk") == "Basic bWU6***"
-    expect masked("(p@\u{1b}[01;31m\u{1b}[Kss\u{1b}[m\"w\r\n'rd)") == "(***)"
-    expect masked("line1\r\nline2 line1\\nline2") == "*** ***"
+  with_secrets("DB=p@ss\"w'rd\nKEY:base64=bGluZTEKbGluZTI=\n", tool => {
+    expect tool.masked(`login p@ss"w'rd ok`) == "login *** ok"
+    expect tool.masked(`{"pw":"p@ss\"w'rd"}`) == `{"pw":"***"}`
+    expect tool.masked("db://me:p%40ss%22w%27rd@host") == "db://me:***@host"
+    expect tool.masked("<b>p@ss&quot;w&#39;rd</b>") == "<b>***</b>"
+    expect tool.masked(`+ login 'p@ss"w'\''rd'`) == "+ login '***'"
+    expect tool.masked("Basic bWU6cEBzcyJ3J3Jk") == "Basic bWU6***"
+    expect tool.masked("(p@\u{1b}[01;31m\u{1b}[Kss\u{1b}[m\"w\r\n'rd)") == "(***)"
+    expect tool.masked("line1\r\nline2 line1\\nline2") == "*** ***"
   })
 }
 
 test "a secret is masked as JSON spells it" with scenarios {
-  with_secrets("A=café-42x\nB=key🔑\"9z\nC:base64=bsOpCHgMeXo=\n", () => {
+  with_secrets("A=café-42x\nB=key🔑\"9z\nC:base64=bsOpCHgMeXo=\n", tool => {
     log = `["caf\u00e9-42x", "key\ud83d\udd11\"9z", `
       + `"né\bx\fyz", "n\u00e9\bx\fyz", "né\u0008x\u000cyz"]`
-    expect run_command("secrets", input: log)
+    expect tool.run("secrets", input: log)
       == CommandResult { stdout: `["***", "***", "***", "***", "***"]`, stderr: "A 1\nB 1\nC 3\n" }
   })
 }
 
+test "hex is masked in either case but not in a mix, unless there's --basic" with scenarios {
+  log = "6a6b6c6d 6A6B6C6D 6a6B6c6D"
+  with_secrets("A=jklm", tool => {
+    expect tool.masked(log) == if tool.scope is :basic { log } else { "*** *** 6a6B6c6D" }
+  })
+}
+
+test "--basic takes no value, and the help explains it" with scenarios {
+  with_scope(:full, "A=hunter2", tool => {
+    for arguments in ["--basic=true", "--basic=false", "--basic=", "--basic true"] {
+      result = tool.run("secrets {arguments}", input: "log")
+      expect result.exit_code == 2 and result.stdout == ""
+    }
+
+    help = tool.run("--help").stdout
+    expect help.contains("--basic") and help.contains("only the basic forms")
+  })
+}
+
 test "a secret is masked when a wrap falls inside a color code" with scenarios {
-  with_secrets("A=hunter2", () => {
+  with_secrets("A=hunter2", tool => {
     // This is from grep --color=always hun | fold -w 18.
-    expect masked("xx \u{1b}[01;31m\u{1b}[Khun\u{1b}\n[m\u{1b}[Kter2\n")
+    expect tool.masked("xx \u{1b}[01;31m\u{1b}[Khun\u{1b}\n[m\u{1b}[Kter2\n")
       == "xx \u{1b}[01;31m\u{1b}[K***\n"
-    expect masked("(hun\u{1b}[01;\r\n31mter2)") == "(***)"
+    expect tool.masked("(hun\u{1b}[01;\r\n31mter2)") == "(***)"
   })
 }
 
 test "a secret is masked when tmux's color reset interrupts it" with scenarios {
-  with_secrets("A=hunter2", () => { expect masked("(hun\u{1b}[m\u{f}ter2)") == "(***)" })
+  with_secrets("A=hunter2", tool => { expect tool.masked("(hun\u{1b}[m\u{f}ter2)") == "(***)" })
 }
 
 // Each way that the ANSI terminals of ncurses' base set spell sgr0, op, setaf, setab, bold, dim,
@@ -57,10 +94,10 @@ const terminal_codes = """
   """
 
 test "a secret is masked whichever terminal's codes interrupt it" with scenarios {
-  with_secrets("A=hunter2", () => {
+  with_secrets("A=hunter2", tool => {
     for code in terminal_codes.replace("^", "\u{1b}").words() {
       interrupted = "h u n t e r 2".replace(" ", code)
-      expect masked("{code}({interrupted}){code}") == "{code}(***){code}"
+      expect tool.masked("{code}({interrupted}){code}") == "{code}(***){code}"
     }
   })
 }
@@ -68,8 +105,9 @@ test "a secret is masked whichever terminal's codes interrupt it" with scenarios
 test "a secret that's listed from a file is masked without that file's last line break"
     with scenarios {
   // This is "p@ss\nword\n". A shell's $(cat file) drops the second line break.
-  with_secrets("KEY:base64=cEBzcwp3b3JkCg==", () => {
-    expect masked(`{"key":"p@ss\nword"} p%40ss%0Aword cEBzcwp3b3Jk.`) == `{"key":"***"} *** ***.`
+  with_secrets("KEY:base64=cEBzcwp3b3JkCg==", tool => {
+    expect tool.masked(`{"key":"p@ss\nword"} p%40ss%0Aword cEBzcwp3b3Jk.`)
+      == `{"key":"***"} *** ***.`
   })
 }
 
@@ -83,9 +121,9 @@ const private_key = """
 
 test "a key's long lines are masked when something is printed before each" with scenarios {
   lead = each("    ", "#8 0.412 ")
-  with_secrets("KEY:base64={codec.base64("{private_key}\n")}", () => {
+  with_secrets("KEY:base64={codec.base64("{private_key}\n")}", tool => {
     log = private_key.lines().map(line => "{lead}{line}\n").join("")
-    expect run_command("secrets", input: "{log}whole: {private_key}\n") == CommandResult {
+    expect tool.run("secrets", input: "{log}whole: {private_key}\n") == CommandResult {
       stdout: "{lead}***\n{lead}***\n{lead}***\n{lead}Lg==\n{lead}***\nwhole: ***\n",
       stderr: "KEY 5\n",
     }
@@ -94,45 +132,44 @@ test "a key's long lines are masked when something is printed before each" with 
 
 test "a line of 16 bytes is masked in every form, and one of 15 isn't" with scenarios {
   value = "\{\r\n  sixteen/bytes-16\r\n  fifteen-bytes15\r\n}\r\n"
-  with_secrets("CONF:base64={codec.base64(value)}", () => {
-    expect masked("\{ sixteen/\u{1b}[1mbytes\n-16 fifteen-bytes15 }") == "\{ *** fifteen-bytes15 }"
-    expect run_command("secrets", input: "sixteen%2Fbytes-16, c2l4dGVlbi9ieXRlcy0xNg==.")
+  with_secrets("CONF:base64={codec.base64(value)}", tool => {
+    expect tool.masked("\{ sixteen/\u{1b}[1mbytes\n-16 fifteen-bytes15 }")
+      == "\{ *** fifteen-bytes15 }"
+    expect tool.run("secrets", input: "sixteen%2Fbytes-16, c2l4dGVlbi9ieXRlcy0xNg==.")
       == CommandResult { stdout: "***, ***.", stderr: "CONF 2\n" }
   })
 }
 
 test "each secret gets a count, in the order of the list" with scenarios {
-  with_secrets("Z=abcdef\nB=defghi\nSAME=abcdef\nUNUSED=qwerty", () => {
+  with_secrets("Z=abcdef\nB=defghi\nSAME=abcdef\nUNUSED=qwerty", tool => {
     log = "abcdefghi, YWJjZGVm."
     counts = "Z 2\nB 1\nSAME 2\nUNUSED 0\n"
-    expect run_command("secrets", input: log)
-      == CommandResult { stdout: "***, ***.", stderr: counts }
-    expect run_command("secrets --counts c", input: log) == CommandResult { stdout: "***, ***." }
+    expect tool.run("secrets", input: log) == CommandResult { stdout: "***, ***.", stderr: counts }
+    expect tool.run("secrets --counts c", input: log) == CommandResult { stdout: "***, ***." }
     expect read_file("c") == counts
   })
 }
 
 test "the counts hide a name that has a secret in it" with scenarios {
-  with_secrets("db.admin=admin", () => {
-    expect run_command("secrets", input: "admin")
-      == CommandResult { stdout: "***", stderr: "*** 1\n" }
+  with_secrets("db.admin=admin", tool => {
+    expect tool.run("secrets", input: "admin") == CommandResult { stdout: "***", stderr: "*** 1\n" }
   })
 }
 
 test "the counts never replace the secrets, and losing them is a failure" with scenarios {
-  with_secrets("A=hunter2", () => {
-    expect run_command("secrets --counts ./secrets")
+  with_secrets("A=hunter2", tool => {
+    expect tool.run("secrets --counts ./secrets")
       == CommandResult { exit_code: 2, stderr: "logmask: --counts would overwrite the secrets\n" }
     expect read_file("secrets") == "A=hunter2"
 
-    result = run_command("secrets --counts missing/c", input: "hunter2")
+    result = tool.run("secrets --counts missing/c", input: "hunter2")
     expect result.exit_code == 3 and result.stdout == "***"
   })
 }
 
 test "an error doesn't show the path of the counts, which may have a secret in it" with scenarios {
-  with_secrets("A=admin", () => {
-    expect run_command("secrets --counts admin/c") == CommandResult {
+  with_secrets("A=admin", tool => {
+    expect tool.run("secrets --counts admin/c") == CommandResult {
       exit_code: 3,
       stderr: "logmask: the counts are lost: no such file or folder\n",
     }
@@ -140,8 +177,8 @@ test "an error doesn't show the path of the counts, which may have a secret in i
 }
 
 test "a list that's passed in place of its path isn't printed" with scenarios {
-  with_secrets("", () => {
-    result = run_command("-- DB=hunter2")
+  with_secrets("", tool => {
+    result = tool.run("-- DB=hunter2")
     expect result.exit_code == 2 and not result.stderr.contains("hunter2")
   })
 }
@@ -149,27 +186,39 @@ test "a list that's passed in place of its path isn't printed" with scenarios {
 // Until the list has been read, nobody knows what's secret. So no argument may be shown.
 test "no message shows an argument, whatever it looks like and wherever it stands" with scenarios {
   lead = each("", "--", "secrets", "secrets --counts", "--counts c --")
-  shape = each("@", "A=@", "@/x", "secrets/@", "-@", "--@", "--@=@", "-----@", "--help=@", "-h@")
-  with_secrets("A=hunter2", () => {
-    result = run_command("{lead} {shape.replace("@", "Qz7pw")}")
+  shape = each(
+    "@",
+    "A=@",
+    "@/x",
+    "secrets/@",
+    "-@",
+    "--@",
+    "--@=@",
+    "-----@",
+    "--help=@",
+    "--basic=@",
+    "-h@",
+  )
+  with_secrets("A=hunter2", tool => {
+    result = tool.run("{lead} {shape.replace("@", "Qz7pw")}")
     expect not (result.stdout + result.stderr).contains("Q")
   })
 }
 
 test "a mask never completes a secret" with scenarios {
-  with_secrets("A=hunter2\nB=pass*", () => { expect masked("passhunter2") == "pass###" })
+  with_secrets("A=hunter2\nB=pass*", tool => { expect tool.masked("passhunter2") == "pass###" })
 }
 
 test "a list that leaves no safe mask is refused" with scenarios {
-  with_secrets("A=a***###~~~███¤¤¤", () => {
-    expect run_command("secrets", input: "b")
+  with_secrets("A=a***###~~~███¤¤¤", tool => {
+    expect tool.run("secrets", input: "b")
       == CommandResult { exit_code: 2, stderr: "logmask: every mask could be part of a secret\n" }
   })
 }
 
 test "text comes out while the input is still open" with scenarios {
-  with_secrets("A=hunter2", () => {
-    process = start_command("secrets")
+  with_secrets("A=hunter2", tool => {
+    process = tool.start("secrets")
     for (typed, shown) in [("1: hun", "1: "), ("ter2", "1: ***"), (", hunt", "1: ***, ")] {
       process.type_text(typed)
       expect becomes_true(1s, () => process.stdout() == shown)
@@ -183,13 +232,13 @@ test "text comes out while the input is still open" with scenarios {
 
 test "without a good list, none of the log is written, and the message shows no secret"
     with scenarios {
-  with_secrets("A=b\nhunter2\n", () => {
-    expect run_command("secrets", input: "hunter2") == CommandResult {
+  with_secrets("A=b\nhunter2\n", tool => {
+    expect tool.run("secrets", input: "hunter2") == CommandResult {
       exit_code: 2,
       stderr: "logmask: line 2 of the secrets: expected NAME=VALUE or NAME:base64=VALUE\n",
     }
 
-    expect run_command("x", input: "hunter2") == CommandResult {
+    expect tool.run("x", input: "hunter2") == CommandResult {
       exit_code: 2,
       stderr: "logmask: can't read the file of secrets: no such file or folder\n",
     }
@@ -206,8 +255,8 @@ test "a list that could be misread is refused, with the line, the reason and the
   )
 
   way_out = "NAME:base64=VALUE takes any value literally"
-  with_secrets(listed, () => {
-    expect run_command("secrets", input: "hunter2 pa\"ss99 swordfish.\n") == CommandResult {
+  with_secrets(listed, tool => {
+    expect tool.run("secrets", input: "hunter2 pa\"ss99 swordfish.\n") == CommandResult {
       exit_code: 2,
       stderr: "logmask: line {line_number} of the secrets: {reason}; {way_out}\n",
     }
@@ -215,15 +264,15 @@ test "a list that could be misread is refused, with the line, the reason and the
 }
 
 test "CRLF, and a # or a backslash that has only one meaning, are accepted" with scenarios {
-  with_secrets("# the # list\r\nA=ab#cd\r\nB=pa\\ss\r\nC:base64=aHVudGVyMiAjIGRi\r\n", () => {
-    expect run_command("secrets", input: "ab#cd, pa\\ss, hunter2 # db, hunter2.\n")
+  with_secrets("# the # list\r\nA=ab#cd\r\nB=pa\\ss\r\nC:base64=aHVudGVyMiAjIGRi\r\n", tool => {
+    expect tool.run("secrets", input: "ab#cd, pa\\ss, hunter2 # db, hunter2.\n")
       == CommandResult { stdout: "***, ***, ***, hunter2.\n", stderr: "A 1\nB 1\nC 1\n" }
   })
 }
 
 test "an empty list passes the log through, with a warning" with scenarios {
-  with_secrets("", () => {
-    expect run_command("secrets", input: "a\n") == CommandResult {
+  with_secrets("", tool => {
+    expect tool.run("secrets", input: "a\n") == CommandResult {
       stdout: "a\n",
       stderr: "logmask: no secrets are listed, so nothing is masked\n",
     }
@@ -231,8 +280,8 @@ test "an empty list passes the log through, with a warning" with scenarios {
 }
 
 test "a reader that goes away ends the tool with 3" with scenarios {
-  with_secrets("A=hunter2", () => {
-    process = start_command("secrets")
+  with_secrets("A=hunter2", tool => {
+    process = tool.start("secrets")
     process.close_output()
     process.type_text("done.\n")
     expect process.wait_for_exit(1s) == 3
@@ -242,8 +291,8 @@ test "a reader that goes away ends the tool with 3" with scenarios {
 test "after a signal, the tail is dropped and no counts are written" with scenarios {
   signal = each(unix.SignalKind.int, :term, :hup)
   arguments = each("secrets", "secrets --counts c")
-  with_secrets("A=hunter2", () => {
-    process = start_command(arguments)
+  with_secrets("A=hunter2", tool => {
+    process = tool.start(arguments)
     process.type_text("hunter2, hunter")
     expect becomes_true(1s, () => process.stdout() == "***, ")
 
@@ -257,10 +306,11 @@ test "after a signal, the tail is dropped and no counts are written" with scenar
 test "no secret can be read from the output, even with the help of the masks" (seed: u32)
     with scenarios {
   var rng = random.new(seed)
+  scope = each(Scope.all)
   letters = "am1*#\"&['\\<\t".bytes
   values =
     List.filled_by(3, _ => List.filled_by(2 + rng.below(4), _ => letters[rng.below(letters.size)]))
-  shown = values.flat_map(value => model_forms.of(value))
+  shown = values.flat_map(value => model_forms.of(value, scope))
   interruptions: List<[u8]> = ["\n", "\r\n", "\u{1b}[1m", "\u{1b}[", values[0], values[1]]
 
   var log = List<u8>()
@@ -275,13 +325,17 @@ test "no secret can be read from the output, even with the help of the masks" (s
     }
   }
 
-  with_secrets(List.filled_by(3, i => "S{i}:base64={codec.base64(values[i])}").join("\n"), () => {
-    result = run_command("secrets", input: log)
-    expect result.exit_code == 0
-    for text in [copy result.stdout.bytes, model.visible(result.stdout)] {
-      expect not shown.any(form => text.contains(form))
-    }
-  })
+  with_scope(
+    scope,
+    List.filled_by(3, i => "S{i}:base64={codec.base64(values[i])}").join("\n"),
+    tool => {
+      result = tool.run("secrets", input: log)
+      expect result.exit_code == 0
+      for text in [copy result.stdout.bytes, model.visible(result.stdout)] {
+        expect not shown.any(form => text.contains(form))
+      }
+    },
+  )
 }
 
 fn pick(edit rng: random.Rng, choices: [Str]) -> Text { choices[rng.below(choices.size)] }
@@ -300,6 +354,7 @@ test "just the long lines of a UTF-8 secret are masked by themselves, and the wh
   seed: u32,
 ) with scenarios {
   var rng = random.new(seed), value = List<u8>(), log = List<List<u8>>(), expected = List<Text>()
+  scope = each(Scope.all)
   is_utf8 = rng.below(4) > 0
   for i in 0..2 + rng.below(3) {
     size = 14 + rng.below(5)
@@ -308,7 +363,7 @@ test "just the long lines of a UTF-8 secret are masked by themselves, and the wh
     value.extend(pick(edit rng, ["", "  ", "\t"]) + line + pick(edit rng, ["", " ", "\u{c}"]))
 
     is_masked = is_utf8 and size >= 16
-    for form in model_forms.of(line) + [copy line.bytes] {
+    for form in model_forms.of(line, scope) + [copy line.bytes] {
       expected.push(if is_masked { "***" } else { form.utf8_lossy() })
       log.push(form)
     }
@@ -317,8 +372,8 @@ test "just the long lines of a UTF-8 secret are masked by themselves, and the wh
   if not is_utf8 { value.extend(['\n', 0xff]) }
   log.push(value)
   expected.push("***")
-  with_secrets("A=hunter2\nB:base64={codec.base64(value)}", () => {
-    expect run_command("secrets", input: log.join("\n#8 |")) == CommandResult {
+  with_scope(scope, "A=hunter2\nB:base64={codec.base64(value)}", tool => {
+    expect tool.run("secrets", input: log.join("\n#8 |")) == CommandResult {
       stdout: expected.join("\n#8 |"),
       stderr: "A 0\nB {expected.count(text => text == "***")}\n",
     }

@@ -1,8 +1,11 @@
 // The forms of a secret, written from the table in README.md. This uses none of the program's
 // code, and none of the library encoders that the program calls.
+import ./forms { Scope }
 import ./model
 
 const unreserved = "ABCDEFGHIJKLMNOPQRSTUVWXYZabcdefghijklmnopqrstuvwxyz0123456789-._~"
+const lower_digits = "0123456789abcdef"
+const upper_digits = "0123456789ABCDEF"
 
 fn hex(byte: u8, digits: [u8]) -> List<u8> { [digits[byte / 16], digits[byte % 16]] }
 
@@ -18,8 +21,7 @@ fn rewritten(secret: [u8], rules: [(u8, Str)], other: fn(u8) -> List<u8>) -> Lis
 }
 
 fn unit_escape(unit: Int) -> List<u8> {
-  digits = "0123456789abcdef"
-  concat([`\u`, hex(u8(unit / 256), digits), hex(u8(unit % 256), digits)])
+  concat([`\u`, hex(u8(unit / 256), lower_digits), hex(u8(unit % 256), lower_digits)])
 }
 
 fn backslashed(secret: [u8], more_rules: [(u8, Str)]) -> List<u8> {
@@ -52,7 +54,7 @@ fn escaped(secret: [u8]) -> List<List<u8>> {
     backslashed(secret, []),
     json(secret),
     rewritten(secret, [], byte => {
-      if unreserved.bytes.has(byte) { [byte] } else { concat(["%", hex(byte, "0123456789ABCDEF")]) }
+      if unreserved.bytes.has(byte) { [byte] } else { concat(["%", hex(byte, upper_digits)]) }
     }),
     rewritten(secret, entities, byte => [byte]),
     rewritten(secret, [('\'', `'\''`)], byte => [byte]),
@@ -82,14 +84,25 @@ fn encoded(secret: [u8], bytes_before: Int, alphabet: [u8]) -> List<List<u8>> {
   [filled, reached, concat([reached, "=".repeat((4 - digit_count % 4) % 4)])]
 }
 
-pub fn of(secret: [u8]) -> List<List<u8>> {
-  var forms = escaped(secret)
-  if secret.utf8() is some(text) { forms.push(ascii_json(text)) }
+fn basic(secret: [u8]) -> List<List<u8>> {
+  var texts = escaped(secret)
+  if secret.utf8() is some(text) { texts.push(ascii_json(text)) }
   for last_digits in ["+/", "-_"] {
     for bytes_before in 0..3 {
-      forms.append(encoded(secret, bytes_before, concat([unreserved[..62], last_digits])))
+      texts.append(encoded(secret, bytes_before, concat([unreserved[..62], last_digits])))
     }
   }
 
-  forms.map(form => model.visible(form)).filter(form => not form.is_empty())
+  texts
+}
+
+pub fn of(secret: [u8], scope: Scope) -> List<List<u8>> {
+  var texts = basic(secret)
+  if scope is :full {
+    for digits in [lower_digits, upper_digits] {
+      texts.push(secret.flat_map(byte => hex(byte, digits)))
+    }
+  }
+
+  texts.map(text => model.visible(text)).filter(form => not form.is_empty())
 }

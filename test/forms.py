@@ -5,6 +5,7 @@ import contextlib
 import csv
 import html
 import io
+import itertools
 import json
 import os
 import re
@@ -87,7 +88,7 @@ def interrupted(form):
     return b"".join(NOISE[i % len(NOISE)] * (i > 0) + bytes([byte]) for i, byte in enumerate(form))
 
 
-for secret in SECRETS:
+for secret, is_basic in itertools.product(SECRETS, [False, True]):
     with open("secrets", "wb") as file:
         file.write(b"S:base64=" + base64.b64encode(secret))
 
@@ -96,7 +97,7 @@ for secret in SECRETS:
         log += [before + form + after, before + interrupted(form) + after]
         expected += [before + b"***" + after] * 2
 
-    command = [os.environ["PROGRAM"], "secrets"]
+    command = [os.environ["PROGRAM"], "secrets"] + ["--basic"] * is_basic
     result = subprocess.run(command, input=b" | ".join(log), capture_output=True, check=True)
     assert result.stdout == b" | ".join(expected), (secret, result.stdout)
     assert result.stderr == b"S %d\n" % len(expected), (secret, result.stderr)

@@ -36,37 +36,38 @@ def write_secrets(secrets):
             print(f"S{i}:base64={base64.b64encode(secret.encode()).decode()}", file=file)
 
 
-def test_many_secrets_and_a_huge_one():
+def test_many_secrets_and_a_huge_one(command):
     secrets = [new_secret(rng.randint(12, 48)) for _ in range(10_000)] + [new_secret(100_000)]
     write_secrets(secrets)
     filler = ".\n" + "[12:00:01] \x1b[32mCompiling\x1b[0m src/parser/tokens.c (42 of 97).\n" * 10 + ":"
     forms = [interrupted(encode(secret)) for secret in secrets for encode in ENCODERS]
-    result = subprocess.run(COMMAND, input=filler.join(forms).encode(), capture_output=True, check=True)
+    result = subprocess.run(command, input=filler.join(forms).encode(), capture_output=True, check=True)
     assert result.stdout == filler.join("***" for _ in forms).encode()
     assert open("counts").read() == "".join(f"S{i} {len(ENCODERS)}\n" for i in range(len(secrets)))
 
 
-def test_a_key_of_many_lines():
+def test_a_key_of_many_lines(command):
     lines = [base64.b64encode(rng.randbytes(48)).decode() for _ in range(2_000)]
     key = "\n".join(lines)
     write_secrets([key + "\n"])
     log = "".join(f"#8 0.412 {line}\n" for line in lines) + f"<{key}>"
-    result = subprocess.run(COMMAND, input=log.encode(), capture_output=True, check=True)
+    result = subprocess.run(command, input=log.encode(), capture_output=True, check=True)
     assert result.stdout == b"#8 0.412 ***\n" * len(lines) + b"<***>"
     assert open("counts").read() == f"S0 {len(lines) + 1}\n"
 
 
-def test_flood(opening, filler, closing, size=50_000_000):
+def test_flood(command, opening, filler, closing, size=50_000_000):
     """Sends a long stretch that all lies inside one mask."""
     write_secrets(["mysecret", "aaaaaaaa"])
     log = b"<" + opening + filler * (size // len(filler)) + closing + b">"
-    assert subprocess.run(COMMAND, input=log, capture_output=True, check=True).stdout == b"<***>"
+    assert subprocess.run(command, input=log, capture_output=True, check=True).stdout == b"<***>"
 
 
-test_many_secrets_and_a_huge_one()
-test_a_key_of_many_lines()
-test_flood(b"mysec", b"\n", b"ret")
-test_flood(b"mysec", b"\x1b[0m", b"ret")
-test_flood(b"mysec\x1b[", b"1;", b"mret")
-test_flood(b"mysec\x1b[", b"1;\n", b"mret", size=5_000_000)
-test_flood(b"", b"a", b"")
+for command in [COMMAND, COMMAND + ["--basic"]]:
+    test_many_secrets_and_a_huge_one(command)
+    test_a_key_of_many_lines(command)
+    test_flood(command, b"mysec", b"\n", b"ret")
+    test_flood(command, b"mysec", b"\x1b[0m", b"ret")
+    test_flood(command, b"mysec\x1b[", b"1;", b"mret")
+    test_flood(command, b"mysec\x1b[", b"1;\n", b"mret", size=5_000_000)
+    test_flood(command, b"", b"a", b"")

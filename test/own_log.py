@@ -6,6 +6,7 @@ import subprocess
 import tempfile
 from pathlib import Path
 
+SCOPES = ["", "--basic"]
 LOG = b"a hunter2.\n"
 COUNTS_ARE_LOG = b"logmask: --counts would overwrite the log\n"
 INPUT_IS_OUTPUT = b"logmask: standard input and output are the same file\n"
@@ -27,9 +28,10 @@ def run(arguments):
 
 def check_refused(arguments, message):
     before = files()
-    result = run(arguments)
-    assert result == (2, b"", message), (arguments, result)
-    assert files() == before, arguments
+    for scope in SCOPES:
+        result = run(f"{scope} {arguments}")
+        assert result == (2, b"", message), (scope, arguments, result)
+        assert files() == before, (scope, arguments)
 
 
 check_refused("secrets --counts f < f", COUNTS_ARE_LOG)
@@ -78,10 +80,11 @@ for arguments, stdout, stderr, saved in [
     ("--counts /dev/fd/1", MASKED + COUNTS, b"", b""),
     ("--counts /dev/null < /dev/null > /dev/null", b"", b"", b""),
 ]:
-    Path("out").write_bytes(b"")
-    expected = files() | {"out": saved}
-    result = run(f"secrets {arguments}")
-    assert result == (0, stdout, stderr) and files() == expected, (arguments, result)
+    for scope in SCOPES:
+        Path("out").write_bytes(b"")
+        expected = files() | {"out": saved}
+        result = run(f"{scope} secrets {arguments}")
+        assert result == (0, stdout, stderr) and files() == expected, (scope, arguments, result)
 
 # One terminal is both streams, and gets the counts too.
 keyboard, terminal = os.openpty()

@@ -14,7 +14,7 @@ for number in SIGNALS:
 Path("secrets").write_text("A=hunter2\n")
 Path("counts").write_text("from an earlier run\n")
 for number in SIGNALS:
-    for options in [[], ["--counts", "counts"]]:
+    for options in [[], ["--counts", "counts"], ["--basic"], ["--basic", "--counts", "counts"]]:
         pipes = dict(stdin=subprocess.PIPE, stdout=subprocess.PIPE, stderr=subprocess.PIPE)
         with subprocess.Popen([os.environ["PROGRAM"], "secrets", *options], **pipes) as masker:
             masker.stdin.write(b"hunter2, hunter")
