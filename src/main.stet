@@ -143,6 +143,15 @@ fn refuse_to_overwrite_log(options: Options) {
   }
 }
 
+fn warn_of_large_values(listed: [Secret], asked: Scope) {
+  for secret in listed {
+    if forms.scope_of(secret, asked) != asked {
+      warning = "the value has more than {forms.max_full_size} bytes, so it gets basic forms only"
+      io.print_error("logmask: line {secret.line_number} of the secrets: {warning}")
+    }
+  }
+}
+
 fn run(options: Options) {
   claim mask_log.calls.size <= 1
   claim if succeeds { mask_log returned _ and write_counts returned _ }
@@ -157,6 +166,10 @@ fn run(options: Options) {
   claim before mask_log(_) {
     refuse_to_overwrite_secrets(options) returned _ and refuse_to_overwrite_log(options) returned _
   }
+
+  // Large values are warned of before the log is read, and only in a run that goes on to read it.
+  claim before mask_log(_) { warn_of_large_values returned _ }
+  claim after warn_of_large_values(_, _) returned _ { mask_log called }
 
   // The counts are written only after the whole log, and no name in them has a pattern in it.
   claim before write_counts(_, names, _) {
@@ -177,6 +190,9 @@ fn run(options: Options) {
   patterns = forms.patterns_for(listed, options.scope())
   mask = masks.choose(patterns) else fail Failure.bad_input("every mask could be part of a secret")
   masker = Masker.new(patterns, listed.size, mask)
+
+  // Nothing can refuse the run from here on.
+  warn_of_large_values(listed, options.scope())
 
   // A name can give a secret away too, as in admin=admin.
   names = listed.map(secret => if masker.has_pattern_in(secret.name) { mask } else { secret.name })

@@ -140,6 +140,64 @@ test "a line of 16 bytes is masked in every form, and one of 15 isn't" with scen
   })
 }
 
+// A value of this size, whose lines after the first are too short to be masked by themselves.
+fn large_value(first_line: Str, size: Int) -> Text {
+  "{first_line}\n{List.filled_by(size, i => "{i}").join("\n")}".first_bytes(size)
+}
+
+fn large_value_warning(line_number: Int) -> Text {
+  "logmask: line {line_number} of the secrets: "
+    + "the value has more than 8192 bytes, so it gets basic forms only\n"
+}
+
+test "a value of over 8,192 bytes gets only the basic forms, and so do its lines" with scenarios {
+  at_limit = codec.base64(large_value("at-the-limit/8192", 8192))
+  over_limit = codec.base64(large_value("over-the-limit/8193", 8193))
+  (at_hex, over_hex) = (codec.hex("at-the-limit/8192"), codec.hex("over-the-limit/8193"))
+  log = "at-the-limit/8192, {at_hex}, YXQtdGhlLWxpbWl0LzgxOTI=.\n"
+    + "over-the-limit/8193, {over_hex}, b3Zlci10aGUtbGltaXQvODE5Mw==.\n"
+  with_secrets("A:base64={at_limit}\nB:base64={over_limit}\n", tool => {
+    expect tool.run("secrets", input: log) == match tool.scope {
+      :basic => CommandResult {
+        stdout: "***, {at_hex}, ***.\n***, {over_hex}, ***.\n",
+        stderr: "A 2\nB 2\n",
+      }
+      :full => CommandResult {
+        stdout: "***, ***, ***.\n***, {over_hex}, ***.\n",
+        stderr: "{large_value_warning(2)}A 3\nB 2\n",
+      }
+    }
+  })
+}
+
+test "each large value is warned of by its line, before the log is read" with scenarios {
+  // The first is large only with its quotes, which decides for the bare value too.
+  bare = large_value("a", 8191).replace("\n", ",")
+  with_scope(:full, "# keys\r\n\r\nA='{bare}'\r\nB=hunter2\r\nC={bare}yz\r\n", tool => {
+    process = tool.start("secrets --counts c")
+    warnings = large_value_warning(3) + large_value_warning(5)
+    expect becomes_true(1s, () => process.stderr() == warnings)
+
+    process.type_text("{bare}. {codec.hex(bare)}.")
+    process.close_input()
+    expect process.wait_for_exit(1s) == 0
+    expect process.stdout() == "***. {codec.hex(bare)}." and process.stderr() == warnings
+  })
+}
+
+test "a refused run has no warning of a large value" with scenarios {
+  (rest, arguments) = each(
+    ("hunter2", "secrets"),
+    ("B=a***###~~~███¤¤¤", "secrets"),
+    ("", "secrets --counts secrets"),
+  )
+
+  with_secrets("A:base64={codec.base64(large_value("a", 8193))}\n{rest}", tool => {
+    result = tool.run(arguments)
+    expect result.exit_code == 2 and not result.stderr.contains("basic forms only")
+  })
+}
+
 test "each secret gets a count, in the order of the list" with scenarios {
   with_secrets("Z=abcdef\nB=defghi\nSAME=abcdef\nUNUSED=qwerty", tool => {
     log = "abcdefghi, YWJjZGVm."

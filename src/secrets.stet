@@ -4,8 +4,14 @@ must not panic
 import codec
 import ./noise
 
-// Most secrets have one value. One with quotes or spaces around it has one for each reading.
-pub data Secret { name: Text, values: List<List<u8>> }
+pub data Secret {
+  name: Text,
+  line_number: Int,
+  listed_size: Size,  // of the value with all that's around it, or after decoding
+
+  // Most secrets have one value. One with quotes or spaces around it has one for each reading.
+  values: List<List<u8>>,
+}
 
 // No message has any of the line's text, since even what looks like a name may be a stray secret.
 pub table Problem | message: LogLine                                 | is_ambiguity: Bool = false {
@@ -34,7 +40,7 @@ pub fn parse(file: [u8]) -> List<Secret> fails BadLine {
     line_number = index + 1
     if line.trim_end().has('\r') { fail BadLine { line_number, problem: :maybe_line_end } }
     if line.trim().is_empty() or line.starts_with("#") { continue }
-    secret = parse_line(line) catch problem { fail BadLine { line_number, problem } }
+    secret = parse_line(line, line_number) catch problem { fail BadLine { line_number, problem } }
     if names.has(secret.name) { fail BadLine { line_number, problem: :repeated_name } }
     names.add(secret.name)
     secrets.push(secret)
@@ -43,7 +49,7 @@ pub fn parse(file: [u8]) -> List<Secret> fails BadLine {
   secrets
 }
 
-fn parse_line(line: [u8]) -> Secret fails Problem {
+fn parse_line(line: [u8], line_number: Int) -> Secret fails Problem {
   (label, some(written)) = line.cut('=') else fail :bad_line
 
   // This is a bare token that ends in ==. Taken as a name, it would go unmasked, and be printed
@@ -69,11 +75,11 @@ fn parse_line(line: [u8]) -> Secret fails Problem {
     if not noise.strip(value.trim()).is_empty() { values.push_unique(value.trim()) }
   }
 
-  Secret { name: name.utf8_lossy(), values }
+  Secret { name: name.utf8_lossy(), line_number, listed_size: values[0].size, values }
 }
 
 // The spaces or quotes around a value may or may not belong to it. A wrong guess would leak the
-// secret, so this returns both readings.
+// secret, so this returns both readings, with the written one first.
 fn readings(written: [u8]) -> List<List<u8>> fails Problem {
   var bare = written.trim()
   if bare.size >= 2 and bare[0] is '"' | '\'' and bare[bare.size - 1] == bare[0] {

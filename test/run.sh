@@ -30,3 +30,7 @@ for scope in '' --basic; do
   [ "$status" = 3 ]
   [ "$(cat log)" = '***' ]
 done
+
+# A warning that can't be written is no failure.
+echo hunter2 | "$PROGRAM" <(printf 'A=hunter2\nB=%08193d' 1) --counts counts > log 2> /dev/full
+[ "$(cat log)" = '***' ]
