@@ -29,6 +29,12 @@ test "any secret gets the listed forms and no others" (picks: List<u8>) {
   }
 }
 
+test "a # or a ~ gets the listed forms, whatever comes before it" {
+  for lead in ["", "a", "=", ":", "#", "~", " ", "=a", "\n", "=\n"] {
+    for mark in ["#", "~"] { expect has_the_listed_forms("{lead}{mark}z") }
+  }
+}
+
 // Drawn bytes are seldom UTF-8.
 test "any text gets the listed forms and no others" (text: Text) {
   for ending in ["~", "\u{7f}", "\u{8}é\u{c}", "\u{ffff}\u{10000}"] {

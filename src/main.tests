@@ -54,6 +54,50 @@ test "a secret is masked as JSON spells it" with scenarios {
   })
 }
 
+// Each of the texts gets one mask, but under --basic none does.
+fn check_extra_spellings(value: Str, texts: [Str]) {
+  log = texts.map(text => "({text})\n").join("")
+  with_secrets("A={value}\n", tool => {
+    expect tool.run("secrets", input: log) == match tool.scope {
+      :basic => CommandResult { stdout: log, stderr: "A 0\n" }
+      :full => CommandResult { stdout: "(***)\n".repeat(texts.size), stderr: "A {texts.size}\n" }
+    }
+  })
+}
+
+test "other tools' JSON is masked" with scenarios {
+  check_extra_spellings("p/é&<q>-77", [
+    `p\/é&<q>-77`,
+    `p\/\u00e9&<q>-77`,
+    `p/é\u0026\u003cq\u003e-77`,
+    `p/\u00e9\u0026\u003cq\u003e-77`,
+  ])
+}
+
+test "other tools' percent encodings are masked" with scenarios {
+  check_extra_spellings("a/b c+d!e*f~g@h", [
+    "a%2Fb+c%2Bd%21e%2Af~g%40h",
+    "a/b%20c%2Bd%21e%2Af~g%40h",
+    "a%2fb%20c%2bd%21e%2af~g%40h",
+    "a%2Fb%20c%2Bd!e*f~g%40h",
+    "a%2Fb+c%2Bd%21e*f%7Eg%40h",
+    "a%2Fb%20c+d%21e%2Af~g%40h",
+  ])
+}
+
+test "other tools' entities and quoting are masked" with scenarios {
+  check_extra_spellings(`~it's "$5"&\x=~y`, [
+    `~it&#x27;s &quot;$5&quot;&amp;\x=~y`,
+    `~it's "$5"&amp;\x=~y`,
+    `~it&apos;s &quot;$5&quot;&amp;\x=~y`,
+    `~it&#39;s &#34;$5&#34;&amp;\x=~y`,
+    `~it'"'"'s "$5"&\x=~y`,
+    `~it\'s "$5"&\\x=~y`,
+    `~it's \"\$5\"&\\x=~y`,
+    `\~it\'s\ \"\$5\"\&\\x=\~y`,
+  ])
+}
+
 test "hex is masked in either case but not in a mix, unless there's --basic" with scenarios {
   log = "6a6b6c6d 6A6B6C6D 6a6B6c6D"
   with_secrets("A=jklm", tool => {

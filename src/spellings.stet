@@ -11,7 +11,12 @@ pub fn basic(secret: [u8]) -> List<List<u8>> {
 // All that --basic leaves out.
 pub fn extra(secret: [u8]) -> List<List<u8>> {
   hex = codec.hex(secret).into_bytes()
-  [hex.upper_ascii(), hex]
+  variants(secret) + [hex.upper_ascii(), hex]
+}
+
+// How other tools do the jobs of the basic escapings.
+fn variants(secret: [u8]) -> List<List<u8>> {
+  json_variants(secret) + percent_variants(secret) + entity_variants(secret) + quotings(secret)
 }
 
 type Escaping =
@@ -33,7 +38,7 @@ fn escape(escaping: Escaping, secret: [u8]) -> List<u8> {
     :json => secret.flat_map(json_escaped)
     :ascii_json => if secret.utf8() is some(text) { ascii_json(text) } else { [] }
     :percent => secret.percent_encode().into_bytes()
-    :entity => secret.flat_map(entity)
+    :entity => with_entities(secret, "&quot;", "&#39;")
     :shell_quote => secret.replace("'", `'\''`)
     :doubled_quote => secret.replace(`"`, `""`)
     :doubled_apostrophe => secret.replace("'", "''")
@@ -66,13 +71,84 @@ fn ascii_json(text: Str) -> List<u8> {
 
 fn unit_escaped(unit: u16) -> List<u8> { "\\u{Int(unit).hex(4)}".into_bytes() }
 
-fn entity(byte: u8) -> List<u8> {
-  match byte {
-    '&' => "&amp;".bytes
-    '<' => "&lt;".bytes
-    '>' => "&gt;".bytes
-    '"' => "&quot;".bytes
-    '\'' => "&#39;".bytes
-    else => [byte]
+fn json_variants(secret: [u8]) -> List<List<u8>> {
+  [Escaping.json, :ascii_json].flat_map(escaping => {
+    json = escape(escaping, secret)
+    safe_in_html = json.replace("&", `\u0026`).replace("<", `\u003c`).replace(">", `\u003e`)
+    [json.replace("/", `\/`), safe_in_html]
+  })
+}
+
+// What each kind of encoder leaves unescaped, besides letters and digits.
+const url_marks: List<Text> = ["-._~", "-._~/", "-._~!*'()", "-._~$&+,;=", "-._*"]
+
+fn percent_variants(secret: [u8]) -> List<List<u8>> {
+  var texts = List<List<u8>>()
+  for marks in url_marks {
+    for digits in ["0123456789ABCDEF", "0123456789abcdef"] {
+      for space in ["%20", "+"] { texts.push(percent_encoded(secret, marks, digits, space)) }
+    }
+  }
+
+  texts
+}
+
+fn percent_encoded(secret: [u8], marks: [u8], digits: [u8], space: [u8]) -> List<u8> {
+  var text = List<u8>()
+  for byte in secret {
+    if byte.is_letter() or byte.is_digit() or marks.has(byte) {
+      text.push(byte)
+    } else if byte == ' ' {
+      text.extend(space)
+    } else {
+      text.extend(['%', digits[byte >> 4], digits[byte & 15]])
+    }
+  }
+
+  text
+}
+
+fn entity_variants(secret: [u8]) -> List<List<u8>> {
+  [
+    with_entities(secret, "&quot;", "&#x27;"),
+    with_entities(secret, "&quot;", "&apos;"),
+    with_entities(secret, "&#34;", "&#39;"),
+    with_entities(secret, `"`, "'"),
+  ]
+}
+
+fn with_entities(secret: [u8], quote: [u8], apostrophe: [u8]) -> List<u8> {
+  // The ampersands go first, since each entity adds one.
+  text = secret.replace("&", "&amp;").replace("<", "&lt;").replace(">", "&gt;")
+  text.replace(`"`, quote).replace("'", apostrophe)
+}
+
+fn quotings(secret: [u8]) -> List<List<u8>> {
+  [
+    secret.replace("'", `'"'"'`),
+    with_backslashes(secret, at => secret[at] is '\'' | '\\'),
+    with_backslashes(secret, at => secret[at] is '"' | '$' | '`' | '\\'),
+    with_backslashes(secret, at => is_special_in_shell_word(secret, at)),
+  ]
+}
+
+fn with_backslashes(secret: [u8], needs_one: fn(Int) -> Bool) -> List<u8> {
+  var text = List<u8>()
+  for at, byte in secret {
+    if needs_one(at) { text.push('\\') }
+    text.push(byte)
+  }
+
+  text
+}
+
+const shell_specials = ascii_set(" !\"$&'()*,;<>?[\\]^`\{|}")
+
+// These are the bytes that bash's printf %q escapes.
+fn is_special_in_shell_word(word: [u8], at: Int) -> Bool {
+  match word[at] {
+    '#' => at == 0
+    '~' => at == 0 or word[at - 1] is '=' | ':'
+    else => shell_specials.has(word[at])
   }
 }
