@@ -10,6 +10,17 @@ test "a secret's line breaks are stripped only after it's escaped" {
   for form in ["ab", `a\nb`, "a%0Ab"] { expect forms.has(copy form.bytes) }
 }
 
+test "a secret's line breaks and color codes are still there for the second layer" {
+  forms = of("a'\n\u{1b}[1mb", :full)
+  for form in [`a''\n\u001b[1mb`, "a%26apos%3B%0A%1B%5B1mb", "YScnChtbMW1i"] {
+    expect forms.has(copy form.bytes)
+  }
+}
+
+test "a binary secret has no ASCII JSON, and so no second layer of it" {
+  expect of(List.filled(12, u8(0xff)), :full).all(form => form.size >= 12)
+}
+
 fn has_the_listed_forms(secret: [u8]) -> Bool {
   Scope.all.all(scope => Set.of(of(secret, scope)) == Set.of(model_forms.of(secret, scope)))
 }
