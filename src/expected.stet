@@ -4,9 +4,11 @@
 part proofs/expected
 
 import ./automaton { Pattern }
+import ./forms
 import ./masks
 import ./matching { could_grow, is_match }
 import ./noise { Phase, reading }
+import ./secrets { Secret }
 import ./suffixes { fits, is_suffix }
 
 pub spec data Rules { patterns: List<Pattern>, mask: List<u8>, max_tail: Int }
@@ -66,4 +68,22 @@ pub proof fn shows_no_pattern(rules: Rules, input: [u8], size: Int) {
 
   log_has_no_match(rules, input, size)
   no_match_is_clean(rules, rules.log(input, size))
+}
+
+// Every byte of a whole match that's hidden with --basic is hidden without it too.
+pub proof fn hides_basic_match(
+  listed: [Secret],
+  basic: Rules,
+  full: Rules,
+  input: [u8],
+  start: Int,
+  end: Int,
+) {
+  require forms.are_only(basic.patterns, listed, :basic)
+  require forms.are_all_in(full.patterns, listed, :full)
+  require 0 <= start <= end <= input.size, is_match(basic.patterns, input[start..end])
+  claim every at in start..end { full.hides(input, at, at) }
+
+  forms.full_includes_basic(listed, basic.patterns, full.patterns)
+  prove full.must_hide(input[start..end])
 }

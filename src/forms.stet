@@ -135,3 +135,25 @@ spec fn has_forms_of(patterns: [Pattern], text: List<u8>, scope: Scope) -> Bool 
     any pattern in patterns { pattern.bytes == form }
   }
 }
+
+// All that's watched with --basic is watched without it too.
+pub proof fn full_includes_basic(listed: [Secret], basic: [Pattern], full: [Pattern]) {
+  require are_only(basic, listed, :basic), are_all_in(full, listed, :full)
+  claim every pattern in basic {
+    any other in full { other.bytes == pattern.bytes }
+  }
+
+  prove every text: List<u8>, scope: Scope { has_basic_forms(text, scope) } by {
+    basic_forms_stay(text, scope)
+  }
+}
+
+spec fn has_basic_forms(text: List<u8>, scope: Scope) -> Bool {
+  if of(text, :basic) returns _ and of(text, scope) returns _ {
+    every form in of(text, :basic) { of(text, scope).has(form) }
+  } else {
+    true
+  }
+}
+
+proof fn basic_forms_stay(text: List<u8>, scope: Scope) { claim has_basic_forms(text, scope) }
