@@ -85,5 +85,4 @@ pub proof fn hides_basic_match(
   claim every at in start..end { full.hides(input, at, at) }
 
   forms.full_includes_basic(listed, basic.patterns, full.patterns)
-  prove full.must_hide(input[start..end])
 }

@@ -69,6 +69,7 @@ pub fn patterns_for(listed: [Secret], scope: Scope) -> List<Pattern> {
 
   var patterns = List<Pattern>()
   for owner, secret in listed {
+    // The secrets so far have all their forms, and there are no others.
     invariant are_all_in(patterns, listed[..owner], scope) and are_only(patterns, listed, scope)
 
     patterns.append(patterns_of(secret, u32(owner), scope_of(secret, scope)))
