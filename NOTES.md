@@ -15,7 +15,7 @@ The first seven hold both with and without `--basic`.
 8. Every byte of a whole match that `--basic` hides is also hidden without it.
 
 ## Other rules that a user would notice
-- A partial match that color codes or line breaks stretch past the tail's bound is masked, though it may be innocent.
+- A partial match that color codes or line breaks stretch past the tail's bound is masked, though it may be innocent. The bound is lower with `--basic`, so that can mask a partial match that's otherwise released.
 - A wrap is only CR and LF. One that adds an indent or a prefix, or that drops a space, isn't stepped over.
 - A color code inside a match goes with it. So if that's a reset, the color stays on until the next one.
 - Matches that only touch get a mask each.

@@ -1,4 +1,4 @@
-// The forms of a secret, written from the table in README.md. This uses none of the program's
+// The forms of a secret, written from the tables in README.md. This uses none of the program's
 // code, and none of the library encoders that the program calls.
 import ./forms { Scope }
 import ./model
