@@ -1,10 +1,12 @@
 # Notes
 
 ## Open questions about the spec
-None.
+- Putting back every color setting would break rule 1 on a few logs, so there the rule wins. Is this the way that the owner wants it kept?
+  - A setting in which a form would end isn't put back, such as `ESC[31m` if `31` is a secret.
+  - A form may begin in a setting and end in the text after it, as `mango-77` would in `***ESC[0mango-77`. Its last byte then gets a mask, which isn't counted: `***ESC[0mango-7***`. To leave out the setting instead, it would have to hold back text that's no match, and any number of settings, against rules 4 and 5.
 
 ## Rules that must always hold
-The first seven hold both with and without `--basic`.
+All but 8 hold both with and without `--basic`.
 1. No watched form of a secret, of one layer or two, reaches the output, even if color codes or line wraps interrupt it. Nor does any watched form of a line of 16 bytes or more of a UTF-8 secret, whatever is printed around it.
 2. The log and the counts are the same wherever the reads split the input.
 3. Overlapping matches become one mask that covers them all.
@@ -13,11 +15,13 @@ The first seven hold both with and without `--basic`.
 6. The counts, the warnings and the error messages never show a secret.
 7. A refused run writes no log and no counts, changes no file, and shows no secret or path.
 8. Every byte of a whole match that `--basic` hides is also hidden without it.
+9. A log with no color setting under any mask comes out with just its masks in place of what they cover. Putting a setting back adds nothing to the counts.
+10. Of the bytes under a mask, only those of color settings are ever put back.
 
 ## Other rules that a user would notice
 - A partial match that color codes or line breaks stretch past the tail's bound is masked, though it may be innocent. The bound is lower with `--basic`, so that can mask a partial match that's otherwise released.
 - A wrap is only CR and LF. One that adds an indent or a prefix, or that drops a space, isn't stepped over.
-- A color code inside a match goes with it. So if that's a reset, the color stays on until the next one.
+- A color setting is put back as soon as its mask is written and is known to cover it, even if that mask can still grow. That goes for the mask of a partial match too.
 - Matches that only touch get a mask each.
 - A mask counts once for each secret that it hides. One that's written because the tail reached its bound counts only if the match is then completed.
 - The mask is `***`, unless that could be part of a form, as when a secret or one of its long lines starts or ends with `*`. Then it's the first of `###`, `~~~`, `███` and `¤¤¤` that couldn't. If they all could, the list is refused.
