@@ -15,8 +15,8 @@ pub fn Finder.new() -> Finder { Finder {} }
 pub fn Finder.restart(edit self) { @code.clear() }
 
 // Takes the next byte, and returns whether it finishes a setting.
-pub fn Finder.step(edit self, byte: u8) -> Bool {
-  if is_noise_byte(byte) { return false }
+pub inline fn Finder.step(edit self, byte: u8) -> Bool {
+  if @code.is_empty() and byte != 0x1b or is_noise_byte(byte) { return false }
   if byte == 0x1b or @code.last() == 'm' { @code.clear() }
   if can_stand_at(@code.size, byte) { @code.push(byte) } else { @code.clear() }
   @code.last() == 'm'

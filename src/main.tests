@@ -40,7 +40,8 @@ test "each kind of form is masked" with scenarios {
     expect tool.masked("<b>p@ss&quot;w&#39;rd</b>") == "<b>***</b>"
     expect tool.masked(`+ login 'p@ss"w'\''rd'`) == "+ login '***'"
     expect tool.masked("Basic bWU6cEBzcyJ3J3Jk") == "Basic bWU6***"
-    expect tool.masked("(p@\u{1b}[01;31m\u{1b}[Kss\u{1b}[m\"w\r\n'rd)") == "(***)"
+    expect tool.masked("(p@\u{1b}[01;31m\u{1b}[Kss\u{1b}[m\"w\r\n'rd)")
+      == "(***\u{1b}[01;31m\u{1b}[m)"
     expect tool.masked("line1\r\nline2 line1\\nline2") == "*** ***"
   })
 }
@@ -134,7 +135,7 @@ test "the extra forms are interrupted, merged and counted like the basic ones" w
     expect result == CommandResult {
       stdout: match tool.scope {
         :basic => "{extra}plain ***, once ***.\nA 2\nB 1\n"
-        :full => "hex ***.\nHEX ***.\ntwice ***.\nplain ***, once ***.\nA 5\nB 2\n"
+        :full => "hex ***\u{1b}[1m.\nHEX ***.\ntwice ***.\nplain ***, once ***.\nA 5\nB 2\n"
       },
     }
   })
@@ -173,13 +174,15 @@ test "a secret is masked when a wrap falls inside a color code" with scenarios {
   with_secrets("A=hunter2", tool => {
     // This is from grep --color=always hun | fold -w 18.
     expect tool.masked("xx \u{1b}[01;31m\u{1b}[Khun\u{1b}\n[m\u{1b}[Kter2\n")
-      == "xx \u{1b}[01;31m\u{1b}[K***\n"
-    expect tool.masked("(hun\u{1b}[01;\r\n31mter2)") == "(***)"
+      == "xx \u{1b}[01;31m\u{1b}[K***\u{1b}[m\n"
+    expect tool.masked("(hun\u{1b}[01;\r\n31mter2)") == "(***\u{1b}[01;31m)"
   })
 }
 
 test "a secret is masked when tmux's color reset interrupts it" with scenarios {
-  with_secrets("A=hunter2", tool => { expect tool.masked("(hun\u{1b}[m\u{f}ter2)") == "(***)" })
+  with_secrets("A=hunter2", tool => {
+    expect tool.masked("(hun\u{1b}[m\u{f}ter2)") == "(***\u{1b}[m)"
+  })
 }
 
 // Each way that the ANSI terminals of ncurses' base set spell sgr0, op, setaf, setab, bold, dim,
@@ -193,8 +196,101 @@ test "a secret is masked whichever terminal's codes interrupt it" with scenarios
   with_secrets("A=hunter2", tool => {
     for code in terminal_codes.replace("^", "\u{1b}").words() {
       interrupted = "h u n t e r 2".replace(" ", code)
-      expect tool.masked("{code}({interrupted}){code}") == "{code}(***){code}"
+      bare = code.replace("\u{1b}(B", "").replace("\u{f}", "")
+      settings = if bare.ends_with("m") { bare.repeat(6) } else { "" }
+      expect tool.masked("{code}({interrupted}){code}") == "{code}(***{settings}){code}"
     }
+  })
+}
+
+// Returns the masked log and then the counts. ^ stands for ESC.
+fn Tool.colored(self, log: Str) -> Text {
+  result = @run("secrets --counts /dev/stdout", input: log.replace("^", "\u{1b}"))
+  expect result.exit_code == 0 and result.stderr == ""
+  result.stdout.replace("\u{1b}", "^")
+}
+
+test "grep's colors stay right when they begin or end in a secret" with scenarios {
+  with_secrets("TOKEN=ghp_abcDEF123456\n", tool => {
+    log = "export ^[01;31m^[KTOKEN=ghp_^[m^[KabcDEF123456 # deploy\n"
+      + "export TOKEN=ghp_abcDEF123^[01;31m^[K456 # dep^[m^[Kloy\n"
+    expect tool.colored(log)
+      == "export ^[01;31m^[KTOKEN=***^[m # deploy\n"
+        + "export TOKEN=***^[01;31m # dep^[m^[Kloy\nTOKEN 2\n"
+  })
+}
+
+test "only color settings are put back, in order and without their line breaks" with scenarios {
+  with_secrets("A=hunter2\n", tool => {
+    expect tool.colored("a h^[1mu^[38;5;208mn^[2At^(B^[me^[38:2::1:2:3m\u{f}r^[1m^[1m2 b\n")
+      == "a ***^[1m^[38;5;208m^[m^[38:2::1:2:3m^[1m^[1m b\nA 1\n"
+    expect tool.colored("a hun\r\nt^[01;\r\n32mer^\n[4\u{f}m2 b\n") == "a ***^[01;32m^[4m b\nA 1\n"
+
+    (of_64, of_65) = ("^[{"1;".repeat(9)}\r\n{"1;".repeat(21)}4m", "^[{"1;".repeat(30)}31m")
+    expect tool.colored("a hun{of_64}ter2, b hun{of_65}te^[0mr2.\n")
+      == "a ***^[{"1;".repeat(30)}4m, b ***^[0m.\nA 2\n"
+  })
+}
+
+test "each mask is followed by its own settings" with scenarios {
+  with_secrets("A=hunter2\nB=ter299\n", tool => {
+    expect tool.colored("^[31mhu^[1mnte^[4mr29^[32m9^[0m, hun^[33mter2hunt^[0mer2.\n")
+      == "^[31m***^[1m^[4m^[32m^[0m, ***^[33m***^[0m.\nA 3\nB 1\n"
+  })
+}
+
+test "settings are put back for every mask and form, and with --basic" with scenarios {
+  if each(Scope.all) is :full {
+    with_scope(:full, "A=hunter2\nB=p@ss word*\n", tool => {
+      expect tool.colored("aHVu^[32mdGVyMg=^[0m= ?p=p%4^[1m0ss+word* 68756e^[0m74657232.\n")
+        == "###^[32m^[0m ?p=###^[1m ###^[0m.\nA 2\nB 1\n"
+    })
+  } else {
+    with_scope(:basic, "A=hunter2\n", tool => {
+      expect tool.colored("^[31mhun^[0mter2 ok, 68756e^[1m74657232.\n")
+        == "^[31m***^[0m ok, 68756e^[1m74657232.\nA 1\n"
+    })
+  }
+}
+
+test "a setting that's only partly under a mask isn't put back" with scenarios {
+  with_secrets("A=1mpass\nB=word\u{1b}[3\n", tool => {
+    expect tool.colored("^[31mpass, word^[32m, word^[31mpass.\n")
+      == "^[3***, ***2m, ******.\nA 2\nB 2\n"
+  })
+}
+
+test "a setting is put back though a secret begins with its m" with scenarios {
+  with_secrets("A=hunter2\nB=mango-77\n", tool => {
+    expect tool.colored("^[31mhun^[0mter3, ^[31m man^[0mgo-77 ok, ^[32mhunter^[0m2")
+      == "^[31mhun^[0mter3, ^[31m ***^[0m ok, ^[32m***^[0mA 1\nB 1\n"
+    expect tool.colored("hun^[0mter2ango-78\n") == "***^[0mango-78\nA 1\nB 0\n"
+  })
+}
+
+test "a setting that's put back never completes a secret" with scenarios {
+  with_secrets("A=hunter2\nB=mango-77\n", tool => {
+    expect tool.colored("hun^[0mter2ango-77.\n") == "***^[0mango-7***.\nA 1\nB 0\n"
+    expect tool.colored("hun^[0mter2\nan^[Kgo-77.\n") == "***^[0m\nan^[Kgo-7***.\nA 1\nB 0\n"
+  })
+}
+
+test "a setting that has a secret in it stays hidden" with scenarios {
+  with_secrets("A=hunter2\nPIN=4821\n", tool => {
+    expect tool.colored("h^[1mun^[48\n21mte^[0mr2.\n") == "***^[1m^[0m.\nA 1\nPIN 1\n"
+  })
+}
+
+test "settings come out with their mask, and hold up none of the text after it" with scenarios {
+  with_secrets("A=hunter2\nB=mango-77\n", tool => {
+    process = tool.start("secrets")
+    for (typed, shown) in [("hun\u{1b}[0mter2", ""), ("\n", "\n"), ("ango-", "\nango-")] {
+      process.type_text(typed)
+      expect becomes_true(1s, () => process.stdout() == "***\u{1b}[0m{shown}")
+    }
+
+    process.close_input()
+    expect process.wait_for_exit(1s) == 0
   })
 }
 
@@ -230,7 +326,7 @@ test "a line of 16 bytes is masked in every form, and one of 15 isn't" with scen
   value = "\{\r\n  sixteen/bytes-16\r\n  fifteen-bytes15\r\n}\r\n"
   with_secrets("CONF:base64={codec.base64(value)}", tool => {
     expect tool.masked("\{ sixteen/\u{1b}[1mbytes\n-16 fifteen-bytes15 }")
-      == "\{ *** fifteen-bytes15 }"
+      == "\{ ***\u{1b}[1m fifteen-bytes15 }"
     expect tool.run("secrets", input: "sixteen%2Fbytes-16, c2l4dGVlbi9ieXRlcy0xNg==.")
       == CommandResult { stdout: "***, ***.", stderr: "CONF 2\n" }
   })
@@ -504,6 +600,11 @@ fn random_line(edit rng: random.Rng, size: Int) -> Text {
   line + pick(edit rng, ["", "\u{1b}[1;31m", "\u{1b}(B", "\u{f}"]) + ")".repeat(size - line.size)
 }
 
+// Those lines have just one kind of color setting.
+fn mask_of_lines(text: [u8]) -> Text {
+  "***" + "\u{1b}[1;31m".repeat(text.utf8_lossy().count("\u{1b}[1;31m"))
+}
+
 test "just the long lines of a UTF-8 secret are masked by themselves, and the whole only once" (
   seed: u32,
 ) with scenarios {
@@ -518,18 +619,18 @@ test "just the long lines of a UTF-8 secret are masked by themselves, and the wh
 
     is_masked = is_utf8 and size >= 16
     for form in model_forms.of(line, scope) + [copy line.bytes] {
-      expected.push(if is_masked { "***" } else { form.utf8_lossy() })
+      expected.push(if is_masked { mask_of_lines(form) } else { form.utf8_lossy() })
       log.push(form)
     }
   }
 
   if not is_utf8 { value.extend(['\n', 0xff]) }
+  expected.push(mask_of_lines(value))
   log.push(value)
-  expected.push("***")
   with_scope(scope, "A=hunter2\nB:base64={codec.base64(value)}", tool => {
     expect tool.run("secrets", input: log.join("\n#8 |")) == CommandResult {
       stdout: expected.join("\n#8 |"),
-      stderr: "A 0\nB {expected.count(text => text == "***")}\n",
+      stderr: "A 0\nB {expected.count(text => text.starts_with("***"))}\n",
     }
   })
 }

@@ -48,7 +48,7 @@ type Search {
 pub fn Masker.new(take patterns: List<Pattern>, owner_count: Size, mask: [u8]) -> Masker {
   require patterns.all(pattern => pattern.owner < owner_count)
   claim result.rules().patterns == old patterns
-  claim result.tail.mask == mask and result.tail.stream == [] and result.tail.written == []
+  claim result.tail.writer.mask == mask and result.tail.stream == [] and result.tail.written == []
 
   // The bound is 64 KiB, plus 64 bytes for each byte of the longest pattern.
   claim every pattern in old patterns { result.max_tail >= 65_536 + 64 * pattern.bytes.size }
@@ -74,7 +74,7 @@ pub fn Masker.feed(edit self, chunk: [u8], edit out: List<u8>) {
   proof resumes(rules, @search, @tail.stream, @tail.stream + chunk, @tail.hidden, @tail.decided)
   @tail.append(chunk)
   undecided_from = @search.scan(chunk, @max_tail, edit @tail)
-  @tail.release(undecided_from, edit out)
+  @tail.release(@search.patterns, undecided_from, edit out)
   proof log_is_expected(rules, @tail.stream, @tail.hidden, @tail.start)
   prove every start in 0..@tail.decided {
     not could_grow(rules.patterns, @tail.stream[start..])
@@ -92,9 +92,9 @@ pub fn Masker.finish(take self, edit out: List<u8>) -> List<Int> {
     == (old self).rules().log(old @tail.stream, (old @tail.stream).size)
 
   proof log_is_expected(@rules(), @tail.stream, @tail.hidden, @tail.stream.size)
-  Masker { tail, .. } = take self
+  Masker { search, tail, .. } = take self
   var rest = tail
-  rest.release(rest.end(), edit out)
+  rest.release(search.patterns, rest.end(), edit out)
   rest.counts()
 }
 

@@ -87,18 +87,43 @@ fn mask_start(found: [Match], at: Int) -> Int {
   start
 }
 
-// The output that's certain if no other match can start before `undecided`.
-pub fn output(text: [u8], found: [Match], undecided: Int) -> List<u8> {
+// The color setting that the text ends with, if it has all of one.
+fn last_setting(text: [u8]) -> List<u8>? {
+  code = unwrapped(text[(try text.find_last(0x1b))..])
+  if text.last() == 'm' and code_size(code) == code.size and code.size <= 64 { code } else { none }
+}
+
+// The output that's certain if no other match can start before `undecided`. It has none of the
+// patterns, even where a setting that's put back would make one.
+pub fn output(text: [u8], found: [Match], undecided: Int, patterns: [List<u8>]) -> List<u8> {
   var out = List<u8>()
   for at, byte in text {
+    start = mask_start(found, at)
     if not found.any(each => each.start <= at < each.end) {
-      if at < undecided { out.push(byte) }
-    } else if at <= undecided and mask_start(found, at) == at {
+      if at >= undecided { break }
+      if would_match(out, [byte], patterns) { out.extend("***") } else { out.push(byte) }
+    } else if start > undecided {
+      break
+    } else if start == at {
       out.extend("***")
+    } else if last_setting(text[start..at + 1]) is some(setting) {
+      if not would_match(out, setting, patterns) { out.extend(setting) }
     }
   }
 
   out
+}
+
+// Whether a pattern could be read that ends in the added text.
+fn would_match(out: [u8], added: [u8], patterns: [List<u8>]) -> Bool {
+  var text = copy out[(out.find_last('*') else 0)..]
+  for byte in added {
+    text.push(byte)
+    if not patterns.any(pattern => pattern.last() == byte) { continue }  // Only saves time.
+    if starts(text, patterns).any(start => patterns.has(visible(text[start..]))) { return true }
+  }
+
+  false
 }
 
 // How many masks hide one of these patterns.

@@ -1,6 +1,9 @@
 // The end of the stream that hasn't been written yet, and the matches that are known in it.
+import ./automaton { Automaton }
+import ./colors
 import ./masking { is_hidden, is_joined, masked }
 import ./spans { Span, Spans }
+import ./writer { Writer }
 
 // A match that's waiting to be counted. Until its mask is written, a later match may still merge
 // that mask with others.
@@ -13,11 +16,12 @@ type Tally {
 }
 
 pub type Tail {
-  pub readonly mask: List<u8>,
+  pub readonly writer: Writer,
   pub readonly decided: Int = 0,  // no later match starts before this position
   pub readonly start: Int = 0,    // all that's before this position is written or masked
   pub readonly held: List<u8> = [],
   spans: Spans = Spans.new(),
+  settings: colors.Finder = colors.Finder.new(),  // has read what the latest mask covers
   hits: Deque<Hit> = Deque(),
   tallies: List<Tally>,
 
@@ -28,7 +32,7 @@ pub type Tail {
 }
   // What has gone out is the start of the masked stream, and the rest is held.
   claim 0 <= @decided <= @start <= @stream.size
-  claim @written == masked(@stream, @hidden, @mask, @start) and @held == @stream[@start..]
+  claim @written == masked(@stream, @hidden, @writer.mask, @start) and @held == @stream[@start..]
 
   // Where the text isn't decided, the spans stand for all that's hidden.
   claim every at in @decided..=@stream.size {
@@ -43,9 +47,12 @@ pub type Tail {
     or @spans.list.size > 0 and @spans.list[0].start <= @decided and @start <= @spans.list[0].end
 
 pub fn Tail.new(mask: [u8], owner_count: Size) -> Tail {
-  claim result.mask == mask and result.stream == [] and result.hidden == [] and result.written == []
+  claim result.writer.mask == mask
+    and result.stream == []
+    and result.hidden == []
+    and result.written == []
 
-  Tail { mask, tallies: List.filled(owner_count, Tally {}) }
+  Tail { writer: Writer.new(mask), tallies: List.filled(owner_count, Tally {}) }
 }
 
 // The position after the last byte that has come in.
@@ -83,8 +90,9 @@ pub fn Tail.hide_uncounted(edit self, span: Span) -> Span {
 // Writes all that it can, given that no later match will start before `undecided_from`.
 //
 // A mask is written as soon as its start is certain. Its span is kept while it can still grow, and
-// the bytes that it grows over are just dropped.
-pub fn Tail.release(edit self, undecided_from: Int, edit out: List<u8>) {
+// the bytes that it grows over are dropped, but for their color settings. Those are written at
+// once, since one mask may cover any number of them.
+pub fn Tail.release(edit self, patterns: Automaton, undecided_from: Int, edit out: List<u8>) {
   proved require @decided <= undecided_from <= @stream.size
   claim @decided == undecided_from
   claim @has_added(old @written, old out, out)
@@ -101,24 +109,30 @@ pub fn Tail.release(edit self, undecided_from: Int, edit out: List<u8>) {
       done == @spans.list[i - 1].end and @spans.list[i - 1].start <= undecided_from
     }
 
-    invariant @written + out[(old out).size..] == masked(@stream, @hidden, @mask, done)
+    invariant @written + out[(old out).size..] == masked(@stream, @hidden, @writer.mask, done)
 
     if span.start > undecided_from { break }
     if span.start >= done {
-      proof masking.plain_run(@stream, @hidden, @mask, done, span.start)
-      out.extend(@held[done - @start..span.start - @start])
-      out.extend(@mask)
+      proof masking.plain_run(@stream, @hidden, @writer.mask, done, span.start)
+      @writer.add_text(patterns, @held[done - @start..span.start - @start], edit out)
+      @writer.add_mask(edit out)
+      @settings.restart()
+      done = span.start
       prove is_hidden(@hidden, span.start) and not is_joined(@hidden, span.start)
     }
 
-    proof masking.joined_run(@stream, @hidden, @mask, max(done, span.start + 1), span.end)
+    proof masking.joined_run(@stream, @hidden, @writer.mask, max(done, span.start + 1), span.end)
+    for byte in @held[done - @start..span.end - @start] {
+      if @settings.step(byte) { @writer.add_setting(patterns, @settings.code, edit out) }
+    }
+
     count_hits(span, edit @hits, edit @tallies)
     done = span.end
   }
 
   if done < undecided_from {
-    proof masking.plain_run(@stream, @hidden, @mask, done, undecided_from)
-    out.extend(@held[done - @start..undecided_from - @start])
+    proof masking.plain_run(@stream, @hidden, @writer.mask, done, undecided_from)
+    @writer.add_text(patterns, @held[done - @start..undecided_from - @start], edit out)
     done = undecided_from
   }
 
@@ -145,7 +159,7 @@ pub spec fn Tail.has_only_hidden_more(self, was: Tail) -> Bool {
   was.hidden.is_prefix_of(@hidden)
     and @stream == was.stream
     and @written == was.written
-    and @mask == was.mask
+    and @writer.mask == was.writer.mask
     and @decided == was.decided
     and @start == was.start
 }

@@ -126,6 +126,10 @@ def interrupted(form):
     return b"".join(NOISE[i % len(NOISE)] * (i > 0) + bytes([byte]) for i, byte in enumerate(form))
 
 
+def mask_of(text):
+    return b"***" + b"".join(re.findall(rb"\x1b\[[0-?]*m", text.translate(None, b"\r\n\x0f")))
+
+
 for secret, is_basic in itertools.product(SECRETS, [False, True]):
     with open("secrets", "wb") as file:
         file.write(b"S:base64=" + base64.b64encode(secret))
@@ -133,7 +137,7 @@ for secret, is_basic in itertools.product(SECRETS, [False, True]):
     log, expected = [], []
     for before, form, after in cases(secret, is_basic):
         log += [before + form + after, before + interrupted(form) + after]
-        expected += [before + b"***" + after] * 2
+        expected += [before + mask_of(form) + after, before + mask_of(interrupted(form)) + after]
 
     command = [os.environ["PROGRAM"], "secrets"] + ["--basic"] * is_basic
     result = subprocess.run(command, input=b" | ".join(log), capture_output=True, check=True)

@@ -5,6 +5,7 @@ import html
 import json
 import os
 import random
+import re
 import string
 import subprocess
 import urllib.parse
@@ -30,6 +31,10 @@ def interrupted(form):
     return form[0] + "".join(rng.choice(NOISE) + c if rng.random() < 0.1 else c for c in form[1:])
 
 
+def mask_of(text):
+    return "***" + "".join(re.findall(r"\x1b\[[0-?]*m", text))
+
+
 def write_secrets(secrets):
     with open("secrets", "w") as file:
         for i, secret in enumerate(secrets):
@@ -42,7 +47,7 @@ def test_many_secrets_and_a_huge_one(command):
     filler = ".\n" + "[12:00:01] \x1b[32mCompiling\x1b[0m src/parser/tokens.c (42 of 97).\n" * 10 + ":"
     forms = [interrupted(encode(secret)) for secret in secrets for encode in ENCODERS]
     result = subprocess.run(command, input=filler.join(forms).encode(), capture_output=True, check=True)
-    assert result.stdout == filler.join("***" for _ in forms).encode()
+    assert result.stdout == filler.join(mask_of(form) for form in forms).encode()
     assert open("counts").read() == "".join(f"S{i} {len(ENCODERS)}\n" for i in range(len(secrets)))
 
 
@@ -62,9 +67,9 @@ def test_the_largest_value_with_every_form():
     percent, digits = ENCODERS[2], ENCODERS[4]
     texts = [secret, secret.split("\n")[100].strip()]
     forms = [outer(inner(text)) for text in texts for inner in ENCODERS for outer in [percent, digits]]
-    log = " | ".join(interrupted(form) for form in forms)
-    result = subprocess.run(COMMAND, input=log.encode(), capture_output=True, check=True)
-    assert (result.stdout, result.stderr) == (b" | ".join([b"***"] * len(forms)), b"")
+    forms = [interrupted(form) for form in forms]
+    result = subprocess.run(COMMAND, input=" | ".join(forms).encode(), capture_output=True, check=True)
+    assert (result.stdout, result.stderr) == (" | ".join(map(mask_of, forms)).encode(), b"")
     assert open("counts").read() == f"S0 {len(forms)}\n"
 
 

@@ -16,7 +16,7 @@ for scope in '' --basic; do
   exec 3> input 4< output
 
   exchange 'password: hun' 'password: '
-  exchange '\033[1mter\n2' '***'
+  exchange '\033[1mter\n2' $'***\033[1m'
   exchange ', hunt' ', '
   exec 3>&-
   [ "$(cat <&4)" = hunt ]
