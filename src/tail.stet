@@ -1,6 +1,5 @@
 // The end of the stream that hasn't been written yet, and the matches that are known in it.
 import ./automaton { Automaton }
-import ./colors
 import ./masking { is_hidden, is_joined, masked }
 import ./spans { Span, Spans }
 import ./writer { Writer }
@@ -21,7 +20,6 @@ pub type Tail {
   pub readonly start: Int = 0,    // all that's before this position is written or masked
   pub readonly held: List<u8> = [],
   spans: Spans = Spans.new(),
-  settings: colors.Finder = colors.Finder.new(),  // has read what the latest mask covers
   hits: Deque<Hit> = Deque(),
   tallies: List<Tally>,
 
@@ -116,16 +114,12 @@ pub fn Tail.release(edit self, patterns: Automaton, undecided_from: Int, edit ou
       proof masking.plain_run(@stream, @hidden, @writer.mask, done, span.start)
       @writer.add_text(patterns, @held[done - @start..span.start - @start], edit out)
       @writer.add_mask(edit out)
-      @settings.restart()
       done = span.start
       prove is_hidden(@hidden, span.start) and not is_joined(@hidden, span.start)
     }
 
     proof masking.joined_run(@stream, @hidden, @writer.mask, max(done, span.start + 1), span.end)
-    for byte in @held[done - @start..span.end - @start] {
-      if @settings.step(byte) { @writer.add_setting(patterns, @settings.code, edit out) }
-    }
-
+    @writer.add_covered(patterns, @held[done - @start..span.end - @start], edit out)
     count_hits(span, edit @hits, edit @tallies)
     done = span.end
   }

@@ -4,11 +4,13 @@
 // and "ango" spell "mango". So the output is scanned from each setting, until no match is under
 // way.
 import ./automaton { Automaton }
+import ./colors
 import ./scanner { Match, Scanner }
 
 pub type Writer {
   pub readonly mask: List<u8>,
-  scanner: Scanner? = none,  // of the latest output, while a match is under way there
+  settings: colors.Finder = colors.Finder.new(),  // has read what the latest mask covers
+  scanner: Scanner? = none,                       // of the output, while a match is under way
 }
 
 pub fn Writer.new(mask: [u8]) -> Writer { Writer { mask } }
@@ -16,17 +18,25 @@ pub fn Writer.new(mask: [u8]) -> Writer { Writer { mask } }
 // No match can reach over a mask, so that ends the scan.
 pub fn Writer.add_mask(edit self, edit out: List<u8>) {
   out.extend(@mask)
+  @settings.restart()
   @scanner = none
 }
 
-// Adds a setting after a mask or another setting, unless a match would end in it.
-pub fn Writer.add_setting(edit self, patterns: Automaton, setting: [u8], edit out: List<u8>) {
+// Takes more of the text that the latest mask covers, and adds the settings that end in it.
+pub fn Writer.add_covered(edit self, patterns: Automaton, covered: [u8], edit out: List<u8>) {
+  for byte in covered {
+    if @settings.step(byte) { @add_setting(patterns, edit out) }
+  }
+}
+
+// Adds the setting that was just found, unless a match would end in it.
+fn Writer.add_setting(edit self, patterns: Automaton, edit out: List<u8>) {
   var trial = @scanner else Scanner.new(patterns)
-  for byte in setting {
+  for byte in @settings.code {
     if ends_match(edit trial, patterns, byte) { return }
   }
 
-  out.extend(setting)
+  out.extend(@settings.code)
   @scanner = trial
   @stop_if_settled(patterns)
 }

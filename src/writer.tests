@@ -1,7 +1,7 @@
 import ./automaton { Pattern }
 
-// The pieces have a | between them. One is a mask if it's *, and a setting if it begins with +.
-// ^ stands for ESC.
+// The pieces have a | between them. One is a mask if it's *, and is under that mask if it begins
+// with +. ^ stands for ESC.
 fn written(pattern: Str, pieces: Str) -> Text {
   patterns =
     Automaton.new([Pattern { bytes: pattern.replace("^", "\u{1b}").into_bytes(), owner: 0 }])
@@ -9,8 +9,8 @@ fn written(pattern: Str, pieces: Str) -> Text {
   for piece in pieces.replace("^", "\u{1b}").split('|') {
     if piece == "*" {
       writer.add_mask(edit out)
-    } else if piece.strip_prefix("+") is some(setting) {
-      writer.add_setting(patterns, setting, edit out)
+    } else if piece.strip_prefix("+") is some(covered) {
+      writer.add_covered(patterns, covered, edit out)
     } else {
       writer.add_text(patterns, piece, edit out)
     }
