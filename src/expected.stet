@@ -3,13 +3,15 @@
 // It depends on the whole input alone, and knows nothing of reads, automata or spans.
 part proofs/expected
 
+import ./adding { has_no_match, with_byte, with_setting }
 import ./automaton { Pattern }
+import ./colors
 import ./forms
 import ./masks
 import ./matching { could_grow, is_match }
 import ./noise { Phase, reading }
 import ./secrets { Secret }
-import ./suffixes { fits, is_suffix }
+import ./suffixes { fits }
 
 pub spec data Rules { patterns: List<Pattern>, mask: List<u8>, max_tail: Int }
 
@@ -26,17 +28,30 @@ pub spec fn Rules.hides(self, input: [u8], first: Int, last: Int) -> Bool {
   }
 }
 
-// What the first `size` bytes of the input become. A byte that isn't hidden is unchanged, and one
-// that's hidden becomes a mask, unless it shares one with the byte before it.
+// Where the mask over this byte starts, or its own position if it isn't hidden.
+pub spec fn Rules.mask_start(self, input: [u8], at: Int) -> Int {
+  claim min(at, 0) <= result <= at
+
+  if at > 0 and @hides(input, at - 1, at) { @mask_start(input, at - 1) } else { at }
+}
+
+// The color setting that ends with this byte, if one mask covers all of it. Otherwise it's empty.
+pub spec fn Rules.setting_at(self, input: [u8], at: Int) -> [u8] {
+  if 0 <= at < input.size { colors.last_setting(input[@mask_start(input, at)..at + 1]) } else { [] }
+}
+
+// What the first `size` bytes of the input become. A byte that isn't hidden is added as text. One
+// that's hidden becomes a mask, unless it shares one with the byte before it, and then it adds any
+// setting that it ends.
 pub spec fn Rules.log(self, input: [u8], size: Int) -> [u8] {
   if size <= 0 or size > input.size { return [] }
 
   at = size - 1
   before = @log(input, at)
   if not @hides(input, at, at) {
-    before + [input[at]]
+    with_byte(@patterns, @mask, before, input[at])
   } else if @hides(input, at - 1, at) {
-    before
+    with_setting(@patterns, before, @setting_at(input, at))
   } else {
     before + @mask
   }

@@ -82,7 +82,7 @@ fn mask_log(take masker: Masker) -> List<Int> {
 
   var out = List<u8>()
   loop {
-    invariant masker.rules() == rules and out == [] and io.printed() == masker.tail.written
+    invariant masker.rules() == rules and out == [] and io.printed() == masker.tail.writer.written
     invariant masker.tail.stream
       == io.read_stdin_chunk.calls.flat_map(call => bytes_of(call.result))
 

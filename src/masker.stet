@@ -4,13 +4,14 @@ part proofs/masker
 import ./automaton { Automaton, Pattern }
 import ./expected { Rules }
 import ./masking
+import ./masks
 import ./matching { could_grow, is_match }
 import ./noise { reading }
 import ./prefilter { Prefilter, may_start }
 import ./scanner { Match, Scanner }
 import ./spans { Span }
 import ./suffixes
-import ./tail { Tail }
+import ./tail { Tail, hides_matches }
 
 // A partial match may stretch over this much of the stream. That's room for a few color codes
 // around every byte, and for a long run of blank lines besides.
@@ -22,13 +23,14 @@ pub type Masker { search: Search, pub readonly tail: Tail, pub readonly max_tail
   claim @tail.held.size <= @max_tail
 
   // What has been written is the start of the expected log.
-  claim @tail.written == @rules().log(@tail.stream, @tail.start)
+  claim @tail.writer.written == @rules().log(@tail.stream, @tail.start)
 
   // Text is held back only from the earliest stretch that could still grow into a match.
   claim could_grow(@rules().patterns, @tail.stream[@tail.decided..])
   claim every start in 0..@tail.decided { not could_grow(@rules().patterns, @tail.stream[start..]) }
 
   claim @search.scanner.text == @tail.stream
+  claim @tail.writer.follows(@search.patterns)
   claim @search.has_done(@rules(), @tail.stream, @tail.hidden, @tail.decided)
   claim every pattern in @rules().patterns { pattern.bytes.size <= @max_tail }
 
@@ -47,8 +49,11 @@ type Search {
 
 pub fn Masker.new(take patterns: List<Pattern>, owner_count: Size, mask: [u8]) -> Masker {
   require patterns.all(pattern => pattern.owner < owner_count)
+  proved require masks.is_safe(mask, patterns) and masks.is_never_noise(mask)
   claim result.rules().patterns == old patterns
-  claim result.tail.writer.mask == mask and result.tail.stream == [] and result.tail.written == []
+  claim result.tail.writer.mask == mask
+    and result.tail.stream == []
+    and result.tail.writer.written == []
 
   // The bound is 64 KiB, plus 64 bytes for each byte of the longest pattern.
   claim every pattern in old patterns { result.max_tail >= 65_536 + 64 * pattern.bytes.size }
@@ -59,7 +64,7 @@ pub fn Masker.new(take patterns: List<Pattern>, owner_count: Size, mask: [u8]) -
   compiled = Automaton.new(patterns)
   Masker {
     max_tail: base_tail + tail_per_pattern_byte * compiled.longest,
-    tail: Tail.new(mask, owner_count),
+    tail: Tail.new(mask, owner_count, compiled.patterns),
     search: Search { scanner: Scanner.new(compiled), patterns: compiled, prefilter },
   }
 }
@@ -67,13 +72,14 @@ pub fn Masker.new(take patterns: List<Pattern>, owner_count: Size, mask: [u8]) -
 // Takes the next chunk, and adds to `out` all that no later byte could change.
 pub fn Masker.feed(edit self, chunk: [u8], edit out: List<u8>) {
   claim @tail.stream == old @tail.stream + chunk
-  claim @tail.has_added(old @tail.written, old out, out)
+  claim @tail.writer.has_added(old @tail.writer.written, old out, out)
   claim @rules() == (old self).rules()
 
   spec rules = @rules()
   proof resumes(rules, @search, @tail.stream, @tail.stream + chunk, @tail.hidden, @tail.decided)
   @tail.append(chunk)
   undecided_from = @search.scan(chunk, @max_tail, edit @tail)
+  proof matches_are_hidden(rules, @tail.stream, @tail.hidden)
   @tail.release(@search.patterns, undecided_from, edit out)
   proof log_is_expected(rules, @tail.stream, @tail.hidden, @tail.start)
   prove every start in 0..@tail.decided {
@@ -88,10 +94,11 @@ pub fn Masker.feed(edit self, chunk: [u8], edit out: List<u8>) {
 pub fn Masker.finish(take self, edit out: List<u8>) -> List<Int> {
   // That completes the expected log, which doesn't depend on how the stream was split.
   claim (old out).is_prefix_of(out)
-  claim old @tail.written + out[(old out).size..]
+  claim old @tail.writer.written + out[(old out).size..]
     == (old self).rules().log(old @tail.stream, (old @tail.stream).size)
 
   proof log_is_expected(@rules(), @tail.stream, @tail.hidden, @tail.stream.size)
+  proof matches_are_hidden(@rules(), @tail.stream, @tail.hidden)
   Masker { search, tail, .. } = take self
   var rest = tail
   rest.release(search.patterns, rest.end(), edit out)

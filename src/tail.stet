@@ -1,7 +1,14 @@
 // The end of the stream that hasn't been written yet, and the matches that are known in it.
-import ./automaton { Automaton }
-import ./masking { is_hidden, is_joined, masked }
+part proofs/tail
+
+import ./adding
+import ./automaton { Automaton, Pattern }
+import ./colors
+import ./masking { is_hidden, is_joined, mask_start, masked }
+import ./masks
+import ./matching { is_match }
 import ./spans { Span, Spans }
+import ./suffixes { is_suffix }
 import ./writer { Writer }
 
 // A match that's waiting to be counted. Until its mask is written, a later match may still merge
@@ -23,34 +30,34 @@ pub type Tail {
   hits: Deque<Hit> = Deque(),
   tallies: List<Tally>,
 
-  // All that has come in, every stretch that it was told to hide, and all that has gone out.
+  // All that has come in, and every stretch that it was told to hide.
   pub readonly stream: ProofOnly<List<u8>> = proof_only([]),
   pub readonly hidden: ProofOnly<List<Span>> = proof_only([]),
-  pub readonly written: ProofOnly<List<u8>> = proof_only([]),
 }
   // What has gone out is the start of the masked stream, and the rest is held.
   claim 0 <= @decided <= @start <= @stream.size
-  claim @written == masked(@stream, @hidden, @writer.mask, @start) and @held == @stream[@start..]
+  claim has_written(@writer, @stream, @hidden, @start) and @held == @stream[@start..]
 
   // Where the text isn't decided, the spans stand for all that's hidden.
   claim every at in @decided..=@stream.size {
     is_hidden(@hidden, at) == is_hidden(@spans.list, at)
       and is_joined(@hidden, at) == is_joined(@spans.list, at)
   }
-  claim every span in @hidden { span.end <= @stream.size }
+  claim every span in @hidden { 0 <= span.start and span.end <= @stream.size }
   claim every span in @spans.list { @decided < span.end <= @stream.size }
 
   // Only a mask is written ahead of the decided text.
   claim @start == @decided
     or @spans.list.size > 0 and @spans.list[0].start <= @decided and @start <= @spans.list[0].end
 
-pub fn Tail.new(mask: [u8], owner_count: Size) -> Tail {
+pub fn Tail.new(mask: [u8], owner_count: Size, patterns: ProofOnly<List<Pattern>>) -> Tail {
+  proved require masks.is_safe(mask, patterns) and masks.is_never_noise(mask)
   claim result.writer.mask == mask
     and result.stream == []
     and result.hidden == []
-    and result.written == []
+    and result.writer.written == []
 
-  Tail { writer: Writer.new(mask), tallies: List.filled(owner_count, Tally {}) }
+  Tail { writer: Writer.new(mask, patterns), tallies: List.filled(owner_count, Tally {}) }
 }
 
 // The position after the last byte that has come in.
@@ -59,6 +66,7 @@ pub fn Tail.end(self) -> Int { @start + @held.size }
 pub fn Tail.append(edit self, chunk: [u8]) {
   claim @stream == old @stream + chunk
 
+  proof stays_written(@writer, @stream, @hidden, @stream + chunk, @hidden, @start)
   @held.extend(chunk)
   @stream = proof_only(@stream + chunk)
 }
@@ -81,6 +89,7 @@ pub fn Tail.hide_uncounted(edit self, span: Span) -> Span {
   proved require @decided <= span.start and span.end <= @stream.size
   claim @hidden == old @hidden + [span]
 
+  proof stays_written(@writer, @stream, @hidden, @stream, @hidden + [span], @start)
   @hidden = proof_only(@hidden + [span])
   @spans.cover(span)
 }
@@ -92,8 +101,10 @@ pub fn Tail.hide_uncounted(edit self, span: Span) -> Span {
 // once, since one mask may cover any number of them.
 pub fn Tail.release(edit self, patterns: Automaton, undecided_from: Int, edit out: List<u8>) {
   proved require @decided <= undecided_from <= @stream.size
+  proved require @writer.follows(patterns) and hides_matches(@writer.patterns, @stream, @hidden)
   claim @decided == undecided_from
-  claim @has_added(old @written, old out, out)
+  claim @writer.follows(patterns) and @writer.mask == old @writer.mask
+  claim @writer.has_added(old @writer.written, old out, out)
   claim every end: Int {
     if (old self).would_release(undecided_from, end) { end <= @start }
   }
@@ -107,25 +118,28 @@ pub fn Tail.release(edit self, patterns: Automaton, undecided_from: Int, edit ou
       done == @spans.list[i - 1].end and @spans.list[i - 1].start <= undecided_from
     }
 
-    invariant @written + out[(old out).size..] == masked(@stream, @hidden, @writer.mask, done)
+    invariant has_written(@writer, @stream, @hidden, done)
+      and @writer.follows(patterns)
+      and @writer.mask == old @writer.mask
+    invariant @writer.has_added(old @writer.written, old out, out)
 
     if span.start > undecided_from { break }
     if span.start >= done {
-      proof masking.plain_run(@stream, @hidden, @writer.mask, done, span.start)
+      proof writes_text(@writer, @stream, @hidden, done, span.start)
       @writer.add_text(patterns, @held[done - @start..span.start - @start], edit out)
       @writer.add_mask(edit out)
       done = span.start
       prove is_hidden(@hidden, span.start) and not is_joined(@hidden, span.start)
     }
 
-    proof masking.joined_run(@stream, @hidden, @writer.mask, max(done, span.start + 1), span.end)
+    proof writes_covered(@writer, @stream, @hidden, done, span.end)
     @writer.add_covered(patterns, @held[done - @start..span.end - @start], edit out)
     count_hits(span, edit @hits, edit @tallies)
     done = span.end
   }
 
   if done < undecided_from {
-    proof masking.plain_run(@stream, @hidden, @writer.mask, done, undecided_from)
+    proof writes_text(@writer, @stream, @hidden, done, undecided_from)
     @writer.add_text(patterns, @held[done - @start..undecided_from - @start], edit out)
     done = undecided_from
   }
@@ -134,12 +148,27 @@ pub fn Tail.release(edit self, patterns: Automaton, undecided_from: Int, edit ou
   @held.remove_range(0, done - @start)
   @start = done
   @decided = undecided_from
-  @written = proof_only(@written + out[(old out).size..])
 }
 
-// Whether `out` has gained just what has been written since.
-pub spec fn Tail.has_added(self, was_written: [u8], was_out: [u8], out: [u8]) -> Bool {
-  was_written.is_prefix_of(@written) and out == was_out + @written[was_written.size..]
+// Whether the writer has been given the first `size` bytes of the stream, and can go on from there.
+spec fn has_written(writer: Writer, stream: [u8], hidden: [Span], size: Int) -> Bool {
+  0 <= size <= stream.size
+    and writer.written == masked(stream, hidden, writer.patterns, writer.mask, size)
+    and is_suffix(writer.unscanned(), stream[..size])
+    and (every at in size - writer.unscanned().size..size { not is_hidden(hidden, at) })
+    and (size == 0
+      or not is_hidden(hidden, size - 1)
+      or writer.settings.text == stream[mask_start(hidden, size - 1)..size])
+}
+
+// Whether every match in the stream begins under a mask.
+pub spec fn hides_matches(patterns: [Pattern], stream: [u8], hidden: [Span]) -> Bool {
+  opaque
+  every end in 1..=stream.size {
+    every start in 0..end {
+      not is_match(patterns, stream[start..end]) or is_hidden(hidden, start)
+    }
+  }
 }
 
 // Whether a release would be sure to leave nothing held before `end`.
@@ -152,8 +181,7 @@ pub spec fn Tail.would_release(self, undecided_from: Int, end: Int) -> Bool {
 pub spec fn Tail.has_only_hidden_more(self, was: Tail) -> Bool {
   was.hidden.is_prefix_of(@hidden)
     and @stream == was.stream
-    and @written == was.written
-    and @writer.mask == was.writer.mask
+    and identical(@writer, was.writer)
     and @decided == was.decided
     and @start == was.start
 }

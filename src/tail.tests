@@ -1,5 +1,5 @@
 fn tail_with(text: Str) -> Tail {
-  var tail = Tail.new("*", 1)
+  var tail = Tail.new("*", 1, proof_only([]))
   tail.append(text)
   tail
 }

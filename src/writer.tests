@@ -5,7 +5,7 @@ import ./automaton { Pattern }
 fn written(pattern: Str, pieces: Str) -> Text {
   patterns =
     Automaton.new([Pattern { bytes: pattern.replace("^", "\u{1b}").into_bytes(), owner: 0 }])
-  var writer = Writer.new("*"), out = List<u8>()
+  var writer = Writer.new("*", patterns.patterns), out = List<u8>()
   for piece in pieces.replace("^", "\u{1b}").split('|') {
     if piece == "*" {
       writer.add_mask(edit out)

@@ -23,14 +23,21 @@ spec fn hides_exactly(rules: Rules, text: [u8], hidden: [Span]) -> Bool {
 
 proof fn log_is_expected(rules: Rules, text: [u8], hidden: [Span], size: Int) {
   require hides_exactly(rules, text, hidden)
-  claim masking.masked(text, hidden, rules.mask, size) == rules.log(text, size)
+  claim masking.masked(text, hidden, rules.patterns, rules.mask, size) == rules.log(text, size)
+  claim size > text.size or masking.mask_start(hidden, size - 1) == rules.mask_start(text, size - 1)
   decreases size
 
   if 0 < size <= text.size {
     log_is_expected(rules, text, hidden, size - 1)
     prove masking.is_hidden(hidden, size - 1) == rules.hides(text, size - 1, size - 1)
     prove masking.is_joined(hidden, size - 1) == rules.hides(text, size - 2, size - 1)
+    prove masking.mask_start(hidden, size - 1) == rules.mask_start(text, size - 1)
   }
+}
+
+proof fn matches_are_hidden(rules: Rules, text: [u8], hidden: [Span]) {
+  require hides_exactly(rules, text, hidden)
+  claim hides_matches(rules.patterns, text, hidden)
 }
 
 // Whether nothing that begins at `start` and ends after `position` matters, now or later.
