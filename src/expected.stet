@@ -3,7 +3,7 @@
 // It depends on the whole input alone, and knows nothing of reads, automata or spans.
 part proofs/expected
 
-import ./adding { has_no_match, with_byte, with_setting }
+import ./adding { ends_in_match, has_no_match, is_settled, with_byte, with_setting }
 import ./automaton { Pattern }
 import ./colors
 import ./forms
@@ -57,6 +57,22 @@ pub spec fn Rules.log(self, input: [u8], size: Int) -> [u8] {
   }
 }
 
+// The same, with no care for what a setting might spell. Each mask is followed by all its settings,
+// and each byte that isn't hidden is unchanged.
+pub spec fn Rules.simple_log(self, input: [u8], size: Int) -> [u8] {
+  if size <= 0 or size > input.size { return [] }
+
+  at = size - 1
+  before = @simple_log(input, at)
+  if not @hides(input, at, at) {
+    before + [input[at]]
+  } else if @hides(input, at - 1, at) {
+    before + @setting_at(input, at)
+  } else {
+    before + @mask
+  }
+}
+
 // Whether the log has been written for all the input but a bounded tail, and that tail is the end
 // of a stretch that could still grow into a match.
 pub spec fn Rules.is_prompt(self, input: [u8], written: [u8]) -> Bool {
@@ -83,6 +99,23 @@ pub proof fn shows_no_pattern(rules: Rules, input: [u8], size: Int) {
 
   log_has_no_match(rules, input, size)
   no_match_is_clean(rules, rules.log(input, size))
+}
+
+// No setting is left out and no other byte is masked, unless a pattern could otherwise be read.
+pub proof fn is_simple_if_clean(rules: Rules, input: [u8], size: Int) {
+  require 0 <= size <= input.size, rules.is_clean(rules.simple_log(input, size))
+  claim rules.log(input, size) == rules.simple_log(input, size)
+
+  is_simple_if_no_match(rules, input, size)
+}
+
+// If no mask covers a setting, the log is just the input with masks in place of what's hidden.
+pub proof fn is_simple_without_settings(rules: Rules, input: [u8], size: Int) {
+  require rules.has_safe_mask(), 0 <= size <= input.size
+  require every at in 0..size { rules.setting_at(input, at) == [] }
+  claim rules.log(input, size) == rules.simple_log(input, size)
+
+  settles_at_each_mask(rules, input, size)
 }
 
 // Every byte of a whole match that's hidden with --basic is hidden without it too.

@@ -1,7 +1,7 @@
-// Why the expected log has no pattern in it. No byte or setting is added that would finish one, and
-// none can take in any of a mask.
+// Why the expected log has no pattern in it, and why it's otherwise the simple one.
 part of expected
 
+// No byte or setting is added that would finish a match, and none can take in any of a mask.
 proof fn log_has_no_match(rules: Rules, input: [u8], size: Int) {
   require rules.has_safe_mask(), 0 <= size <= input.size
   claim has_no_match(rules.patterns, rules.log(input, size))
@@ -43,5 +43,64 @@ proof fn trims(rules: Rules, text: [u8], start: Int, end: Int) {
   } else if reading(stretch).ends_with_noise {
     size = noise.trailing_size(stretch)
     trims(rules, text, start, end - size)
+  }
+}
+
+proof fn is_simple_if_no_match(rules: Rules, input: [u8], size: Int) {
+  require 0 <= size <= input.size, has_no_match(rules.patterns, rules.simple_log(input, size))
+  claim rules.log(input, size) == rules.simple_log(input, size)
+  decreases size
+
+  if size == 0 { return }
+  at = size - 1
+  before = rules.simple_log(input, at)
+  if not rules.hides(input, at, at) {
+    adding.adds_safely(rules.patterns, before, [input[at]])
+    prove not ends_in_match(rules.patterns, before + [input[at]][..1])
+  } else if rules.hides(input, at - 1, at) {
+    adding.adds_safely(rules.patterns, before, rules.setting_at(input, at))
+  } else {
+    adding.adds_safely(rules.patterns, before, rules.mask)
+  }
+
+  is_simple_if_no_match(rules, input, at)
+}
+
+// The position after the last hidden byte among the first `size`, or 0 if there's none.
+spec fn Rules.mask_end(self, input: [u8], size: Int) -> Int {
+  claim min(size, 0) <= result <= size
+  claim every at in result..size { not @hides(input, at, at) }
+
+  if size <= 0 or @hides(input, size - 1, size - 1) { size } else { @mask_end(input, size - 1) }
+}
+
+// With no settings, a match could only lie between two masks, where it would have been hidden.
+proof fn settles_at_each_mask(rules: Rules, input: [u8], size: Int) {
+  require rules.has_safe_mask(), 0 <= size <= input.size
+  require every at in 0..size { rules.setting_at(input, at) == [] }
+
+  spec from = rules.mask_end(input, size)
+  claim is_settled(rules.patterns, rules.log(input, from))
+  claim rules.log(input, size) == rules.log(input, from) + input[from..size]
+  claim rules.log(input, size) == rules.simple_log(input, size)
+
+  decreases size
+
+  if size == 0 { return }
+  at = size - 1
+  settles_at_each_mask(rules, input, at)
+  if not rules.hides(input, at, at) {
+    text = input[from..size]
+    prove every start in 0..text.size { not is_match(rules.patterns, text[start..]) } by {
+      prove text[start..] == input[from + start..size]
+    }
+
+    adding.follows_settled(rules.patterns, rules.log(input, from), text)
+    prove rules.log(input, at) + [input[at]] == rules.log(input, from) + text
+  } else if rules.hides(input, at - 1, at) {
+    prove rules.hides(input, at - 1, at - 1) and rules.mask_end(input, at) == at
+    prove rules.log(input, size) == rules.log(input, at)
+  } else {
+    adding.adds_mask(rules.patterns, rules.mask, rules.log(input, at))
   }
 }
