@@ -203,7 +203,7 @@ pub fn Scanner.skip(edit self, patterns: Automaton, skipped: [u8]) {
 }
 
 // The earliest position at which a match that's yet to end could start.
-pub fn Scanner.undecided_from(self, patterns: Automaton) -> Int {
+pub inline fn Scanner.undecided_from(self, patterns: Automaton) -> Int {
   proved require @follows(patterns)
   claim @resumed_at <= result <= @position and could_grow(patterns.patterns, @since(result))
   claim every start in @resumed_at..result { not could_grow(patterns.patterns, @since(start)) }
