@@ -3,7 +3,8 @@
 ## Open questions about the spec
 - Putting back every color setting would break rule 1 on a few logs, so there the rule wins. Is this the way that the owner wants it kept?
   - A setting in which a form would end isn't put back, such as `ESC[31m` if `31` is a secret.
-  - A form may begin in a setting and end in the text after it, as `mango-77` would in `***ESC[0mango-77`. Its last byte then gets a mask, which isn't counted: `***ESC[0mango-7***`. To leave out the setting instead, it would have to hold back text that's no match, and any number of settings, against rules 4 and 5.
+  - A form may begin in a setting and end in the text after it, as `mango-77` would in `***ESC[0mango-77`. Its last byte then gets a mask, which isn't counted: `***ESC[0mango-7***`. So for rule 4, that byte is taken to be part of a match, though it's one only in the output. To leave out the setting instead, it would have to hold back that text and any number of settings, against rules 4 and 5.
+- Does "hidden" in rule 8 mean "under a mask"? It's taken to. A match may begin or end inside a setting that only a form that `--basic` doesn't watch covers whole. That setting is then put back only without `--basic`, with the match's bytes in it. With the secrets `1m2pass` and `hunter2`, `68756e7465723ESC[31m2pass` becomes `***ESC[31m`, where `--basic` gives `68756e7465723ESC[3***`.
 
 ## Rules that must always hold
 All but 8 hold both with and without `--basic`.
