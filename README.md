@@ -5,7 +5,7 @@ A pipe that hides known secrets in live build output. It finds them when they're
     stet build -o tmp/logmask
 
     $ printf 'DB=p@ss word\nTOKEN=hunter2\n' > tmp/secrets
-    $ printf 'db://me:p%%40ss%%20word@host\nhun\033[1mter\n2 is aHVudGVyMg==\n' | tmp/logmask tmp/secrets
+    $ printf 'db://me:p%%40ss%%20word@host\nhun\033[Kter\n2 is aHVudGVyMg==\n' | tmp/logmask tmp/secrets
     db://me:***@host
     *** is ***
     DB 1
@@ -73,6 +73,20 @@ A value of more than 8,192 bytes as listed (after decoding, for `:base64`) gets 
 
 Any form may be interrupted anywhere by CR, LF and color codes. A color code is `ESC [`, parameters and a letter, or the `ESC ( B` or SI byte that `tput sgr0` adds. A line break may fall inside a code, too. A code that's interrupted by another code counts as ordinary text.
 
+## Colors after a mask
+
+Directly after each mask come the color settings that it covered, each once and in their order, so that the rest of the log keeps its colors. With the secret `hunter2`, `ESC[31mhunESC[0mter2 ok` becomes `ESC[31m***ESC[0m ok`. That goes for every form, with and without `--basic`, and adds nothing to the counts.
+
+- A *color setting* is `ESC [`, any parameters and `m`, with 64 bytes at most in all. Any CR, LF or SI inside it is left out, and doesn't count toward the 64.
+- Everything else under the mask stays hidden: line breaks, longer codes, `ESC [ K`, cursor moves, `ESC ( B` and SI.
+- A setting that's only partly under the mask isn't put back.
+- Overlapping matches get one mask, and all its settings follow it. Matches that only touch get a mask each, and each is followed by its own settings.
+- In a live log, the settings come out no later than the text that follows the mask.
+
+A setting that's put back is never allowed to spell a secret:
+- One in which a form would end stays hidden, such as `ESC[4821m` if `4821` is a secret.
+- If a form would begin in a setting and end in the text after it, its last byte gets a mask, which isn't counted. With the secrets `hunter2` and `mango-77`, `hunESC[0mter2ango-77` becomes `***ESC[0mango-7***`.
+
 ## Speed and memory
 
 The tail that's held back is at most 64 KiB, plus 64 bytes for each byte of the longest form that's watched.
@@ -90,7 +104,7 @@ These were measured on one 2 GHz core, with passwords of 32 random letters, digi
 
 A list of 200 such passwords and a 3 KB key starts in 0.3 s, and needs 53 MB. Secrets of only letters and digits have fewer distinct forms, so 10,000 start in 2.7 s and need 320 MB. One value of 8,192 bytes, in short lines full of punctuation, takes 2 s and 350 MB.
 
-A log of nothing but matches ran at 15 to 20 MB/s. One binary secret of 1 MB needs about 600 MB. A 1 MB key of 13,000 lines needs 450 MB, and takes 3 s to start.
+A log of nothing but matches ran at 15 to 20 MB/s, and one of nothing but color settings under a mask at 12 MB/s. One binary secret of 1 MB needs about 600 MB. A 1 MB key of 13,000 lines needs 450 MB, and takes 3 s to start.
 
 A secret that begins with a long repeat can make it far slower, if the log has the same repeat among color codes. With one that began with 3,000 zero bytes, a log of colored `A`s ran at under 0.2 MB/s.
 
@@ -99,13 +113,15 @@ A secret that begins with a long repeat can make it far slower, if the log has t
 These are proved from standard input to standard output, with and without `--basic`, for every list, every log and every way that the reads split it. The numbers are those of the rules in NOTES.md.
 1. No watched form of a secret, or of a line of 16 bytes or more of a UTF-8 secret, can be read from any part of the log that's written, even with its color codes and line breaks taken out. That holds after every write, so a failure or a signal can't break it.
 2. The finished log depends only on the list and the whole input, and not on the reads.
-3. Every match is hidden, and each run of overlapping matches gets one mask. The only other text that's hidden is a partial match that has passed the bound on the tail. All other bytes come out once, in order.
+3. Every match is hidden, and each run of overlapping matches gets one mask. The only other text that's hidden is a partial match that has passed the bound on the tail. All other bytes come out once, in order, but for one that would finish a form that began in a setting that was put back.
 4. Whenever the program waits for input, all that it holds back lies in a stretch that's still the start of a form.
 5. What it holds back then is within the bound above.
 6. A name that contains a form is replaced by the mask before the counts are written.
 
 Also proved:
-- Every byte of a whole match that `--basic` hides is hidden without it too. That needn't hold for a partial match, since longer forms raise the bound on the tail.
+- Each mask is directly followed by the color settings that it wholly covers, each once and in order, and nothing else that it covers is put back. A setting is left out, or another byte is masked, only in a log from which a form could otherwise be read.
+- If no mask covers a color setting, the log is just the input with masks in place of what they cover.
+- Every byte of a whole match that's under a mask with `--basic` is under one without it too, though it may then be put back as part of a setting. That needn't hold for a partial match, since longer forms raise the bound on the tail.
 - A secret and its lines get just the basic forms exactly when there's `--basic`, or the size that the parser found for its value is over 8,192 bytes.
 - The mask is the first of the five that can't overlap a form in any text, and the list is refused for want of a mask only if there's none.
 - The counts aren't written until the whole log has been, and a run that succeeds skips neither.
@@ -116,11 +132,11 @@ Also proved:
 - The range of base64 digits that's taken as a secret's own is exactly those whose six bits all come from it.
 - No list of secrets can crash its parser.
 
-The six are claims on `mask_log` and `run` in src/main.stet, the size of the bound is one on `Masker.new`, and the comparison with `--basic` is `hides_basic_match`. To check what they say, read src/expected.stet, src/matching.stet and `reading` in src/noise.stet. The files in src/proofs/ only have the reasons.
+The six are claims on `mask_log` and `run` in src/main.stet, the size of the bound is one on `Masker.new`, and the comparison with `--basic` is `hides_basic_match`. The two on color settings are `is_simple_if_clean` and `is_simple_without_settings`. To check what they say, read src/expected.stet, src/matching.stet, src/adding.stet, `last_setting` in src/colors.stet and `reading` in src/noise.stet. The files in src/proofs/ only have the reasons.
 
 Where the proofs stop:
 - "A form" is whatever `forms.of` returns for a value that the parser read, or for one of its long lines. That always includes the verbatim form. Which others there are and how they're spelled, in one layer or two, is only tested: for every byte against a model of the tables above, and for most forms against Python's encoders or bash. Reading the values and their sizes from the list is only tested too, and so is that real terminals' color codes are the ones described above.
-- The numbers in the counts are only tested, against a slow model and for reads of many sizes. So are printing them, the warnings and the exit codes.
+- The numbers in the counts are only tested, against a slow model and for reads of many sizes. That includes that a setting adds nothing to them. Printing them, the warnings and the exit codes are only tested too.
 - Which lists and which files are refused is only tested, and so is that error messages show no secret or path. The streams' files are found through /dev/stdin and /dev/stdout, so they aren't protected on a system without those.
 - The bound is on bytes of the log. Nothing is proved about other memory, or about time.
 - Outside the parser, nothing says that the program can't panic. Any index or sum that the compiler couldn't prove safe is checked at run time, and so is that matches arrive in the order of their ends. A panic drops the tail.
