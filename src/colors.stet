@@ -31,7 +31,6 @@ pub inline fn Finder.step(edit self, byte: u8) -> Bool {
   claim last_setting(@text) == if result { @code[..] } else { [] }
 
   @text = proof_only(@text + [byte])
-  prove @text[..@text.size - 1] == old @text
   if @code.is_empty() and byte != 0x1b or is_noise_byte(byte) { return false }
   if byte == 0x1b or @code.last() == 'm' { @code.clear() }
   if can_stand_at(@code.size, byte) { @code.push(byte) } else { @code.clear() }
@@ -80,9 +79,4 @@ spec fn could_be_setting(code: [u8]) -> Bool {
     and every i in 2..code.size {
       '0' <= code[i] <= '?' or i == code.size - 1 and code[i] == 'm'
     }
-}
-
-pub proof fn one_byte_is_no_setting(text: [u8]) {
-  require text.size == 1
-  claim last_setting(text) == []
 }

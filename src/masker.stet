@@ -98,7 +98,6 @@ pub fn Masker.finish(take self, edit out: List<u8>) -> List<Int> {
     == (old self).rules().log(old @tail.stream, (old @tail.stream).size)
 
   proof log_is_expected(@rules(), @tail.stream, @tail.hidden, @tail.stream.size)
-  proof matches_are_hidden(@rules(), @tail.stream, @tail.hidden)
   Masker { search, tail, .. } = take self
   var rest = tail
   rest.release(search.patterns, rest.end(), edit out)

@@ -60,7 +60,6 @@ pub proof fn plain_run(
 
   if from == to { return }
   plain_run(stream, hidden, patterns, mask, from, to - 1)
-  prove stream[from..to][..to - from - 1] == stream[from..to - 1]
 }
 
 // After a mask has begun, the bytes that it covers add only their settings.
@@ -89,8 +88,6 @@ pub proof fn joined_run(
 
   if from == to { return }
   joined_run(stream, hidden, patterns, mask, from, to - 1)
-  prove is_joined(hidden, to - 1) and is_hidden(hidden, to - 1)
-  prove stream[start..to][..to - start - 1] == stream[start..to - 1]
 }
 
 // What the first bytes become doesn't depend on the later ones, or on whether those are hidden.
@@ -114,7 +111,4 @@ pub proof fn stays_masked(
 
   if size == 0 { return }
   stays_masked(stream, hidden, longer, more, patterns, mask, size - 1)
-  start = mask_start(hidden, size - 1)
-  prove mask_start(more, size - 1) == start
-  prove longer[start..size] == stream[start..size]
 }

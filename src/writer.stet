@@ -81,14 +81,8 @@ pub fn Writer.add_covered(edit self, patterns: Automaton, covered: [u8], edit ou
   claim @settings.text == old @settings.text + covered
   claim @written == adding.with_settings(@patterns, old @written, @settings.text, done)
 
-  for at, byte in covered {
-    invariant @follows(patterns) and @unscanned() == [] and @has_added(old @written, old out, out)
-    invariant @settings.text == old @settings.text + covered[..at]
-    invariant @written == adding.with_settings(@patterns, old @written, @settings.text, done)
-
-    spec before = @settings.text
+  for byte in covered {
     if @settings.step(byte) { @add_setting(patterns, edit out) }
-    prove @settings.text[..@settings.text.size - 1] == before
   }
 }
 
@@ -101,7 +95,6 @@ fn Writer.add_setting(edit self, patterns: Automaton, edit out: List<u8>) {
   setting = @settings.code
   var trial = @scanner else Scanner.new(patterns)
   for at, byte in setting {
-    invariant has_scanned_all(trial, patterns) and trial.text == @recent + setting[..at]
     invariant every size in 1..=at { not ends_in_match(@patterns, @written + setting[..size]) }
 
     proof adding.follows_settled(@patterns, @settled, trial.text + [byte])
@@ -126,11 +119,9 @@ pub fn Writer.add_text(edit self, patterns: Automaton, text: [u8], edit out: Lis
 
   var at = 0
   while at < text.size and @scanner is not none {
-    invariant 0 <= at <= text.size and @follows(patterns) and @has_added(old @written, old out, out)
     invariant @written == adding.with_text(@patterns, @mask, old @written, text[..at])
     invariant @unscanned() == (old self).unscanned() and (at == 0 or @unscanned() == [])
 
-    prove text[..at + 1][..at] == text[..at]
     @add_scanned(patterns, text[at], edit out)
     at += 1
   }
@@ -140,7 +131,6 @@ pub fn Writer.add_text(edit self, patterns: Automaton, text: [u8], edit out: Lis
     if at < text.size {
       whole = @recent + text
       adding.part_has_no_match(@patterns, whole, at, whole.size)
-      prove whole[at..whole.size] == @recent + text[at..]
       adding.adds_unchanged(@patterns, @mask, @settled, @recent, text[at..])
     }
   }
@@ -156,7 +146,6 @@ fn Writer.add_scanned(edit self, patterns: Automaton, byte: u8, edit out: List<u
   claim @written == adding.with_byte(@patterns, @mask, old @written, byte)
 
   proof adding.follows_settled(@patterns, @settled, @recent + [byte])
-  prove @written + [byte] == @settled + (@recent + [byte])
   edit scanning = @scanner else panic("the output isn't being scanned")
   if ends_match(edit scanning, patterns, byte) { return @add_mask(edit out) }
   out.push(byte)
@@ -170,8 +159,6 @@ fn Writer.stop_if_settled(edit self, patterns: Automaton) {
   claim @follows(patterns) and @unscanned() == []
 
   if @scanner is some(scanning) and scanning.undecided_from(patterns) == scanning.position {
-    prove every start in 0..@recent.size { @recent[start..] == scanning.since(start) }
-    prove is_settled(@patterns, @recent)
     proof adding.follows_settled(@patterns, @settled, @recent)
     @scanner = none
     @settled = @written
@@ -187,7 +174,6 @@ fn ends_match(edit scanning: Scanner, patterns: Automaton, byte: u8) -> Bool {
 
   var found = List<Match>()
   scanning.step(patterns, byte, edit found)
-  prove every start in 0..scanning.text.size { scanning.text[start..] == scanning.since(start) }
   prove if found.size > 0 {
     0 <= found[0].start < scanning.text.size
       and matching.is_match(patterns.patterns, scanning.text[found[0].start..])

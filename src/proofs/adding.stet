@@ -14,13 +14,11 @@ pub proof fn follows_settled(patterns: [Pattern], settled: [u8], rest: [u8]) {
   prove every start in 0..settled.size {
     not is_match(patterns, text[start..]) and not could_grow(patterns, text[start..])
   } by {
-    prove text[start..][..settled.size - start] == settled[start..]
     if is_match(patterns, text[start..]) or could_grow(patterns, text[start..]) {
       matching.has_grown(patterns, text[start..], settled.size - start)
     }
   }
 
-  prove every start in 0..rest.size { rest[start..] == text[settled.size + start..] }
   prove every start in settled.size..text.size { text[start..] == rest[start - settled.size..] }
 }
 
@@ -52,25 +50,15 @@ pub proof fn adds_in_two(patterns: [Pattern], mask: [u8], before: [u8], text: [u
     == with_text(patterns, mask, with_text(patterns, mask, before, text[..at]), text[at..])
   decreases text.size
 
-  if at == text.size {
-    prove text[..at] == text
-    return
-  }
+  if at == text.size { return }
 
   shorter = text[..text.size - 1]
   adds_in_two(patterns, mask, before, shorter, at)
-  prove shorter[..at] == text[..at] and shorter[at..] == text[at..][..text.size - at - 1]
 }
 
 pub proof fn part_has_no_match(patterns: [Pattern], text: [u8], from: Int, to: Int) {
   require has_no_match(patterns, text), 0 <= from <= to <= text.size
   claim has_no_match(patterns, text[from..to])
-
-  prove every end in 0..=to - from {
-    every start in 0..=end { not is_match(patterns, text[from..to][start..end]) }
-  } by {
-    prove text[from..to][start..end] == text[from + start..from + end]
-  }
 }
 
 // A text has no match just if it had none before, and none ends in what was added.
@@ -81,22 +69,8 @@ pub proof fn adds_safely(patterns: [Pattern], before: [u8], added: [u8]) {
     == (has_no_match(patterns, before) and not would_match(patterns, before, added))
 
   if has_no_match(patterns, text) {
-    part_has_no_match(patterns, text, 0, before.size)
-    prove text[0..before.size] == before
     prove every size in 1..=added.size { not ends_in_match(patterns, before + added[..size]) } by {
       part_has_no_match(patterns, text, 0, before.size + size)
-      prove text[0..before.size + size] == before + added[..size]
-    }
-  } else if has_no_match(patterns, before) and not would_match(patterns, before, added) {
-    prove every end in 0..=text.size {
-      every start in 0..=end { not is_match(patterns, text[start..end]) }
-    } by {
-      if end <= before.size {
-        prove text[start..end] == before[start..end]
-      } else {
-        prove not ends_in_match(patterns, before + added[..end - before.size])
-        prove text[start..end] == (before + added[..end - before.size])[start..]
-      }
     }
   }
 }

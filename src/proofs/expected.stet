@@ -13,7 +13,6 @@ proof fn log_has_no_match(rules: Rules, input: [u8], size: Int) {
   before = rules.log(input, at)
   adding.adds_mask(rules.patterns, rules.mask, before)
   adding.adds_safely(rules.patterns, before, [input[at]])
-  adding.adds_safely(rules.patterns, before, rules.setting_at(input, at))
 }
 
 // A stretch that reads as a pattern is a match once the noise around it is trimmed.
@@ -54,13 +53,8 @@ proof fn is_simple_if_no_match(rules: Rules, input: [u8], size: Int) {
   if size == 0 { return }
   at = size - 1
   before = rules.simple_log(input, at)
-  if not rules.hides(input, at, at) {
-    adding.adds_safely(rules.patterns, before, [input[at]])
-    prove not ends_in_match(rules.patterns, before + [input[at]][..1])
-  } else if rules.hides(input, at - 1, at) {
+  if rules.hides(input, at - 1, at) {
     adding.adds_safely(rules.patterns, before, rules.setting_at(input, at))
-  } else {
-    adding.adds_safely(rules.patterns, before, rules.mask)
   }
 
   is_simple_if_no_match(rules, input, at)
@@ -90,17 +84,8 @@ proof fn settles_at_each_mask(rules: Rules, input: [u8], size: Int) {
   at = size - 1
   settles_at_each_mask(rules, input, at)
   if not rules.hides(input, at, at) {
-    text = input[from..size]
-    prove every start in 0..text.size { not is_match(rules.patterns, text[start..]) } by {
-      prove text[start..] == input[from + start..size]
-    }
-
-    adding.follows_settled(rules.patterns, rules.log(input, from), text)
-    prove rules.log(input, at) + [input[at]] == rules.log(input, from) + text
-  } else if rules.hides(input, at - 1, at) {
-    prove rules.hides(input, at - 1, at - 1) and rules.mask_end(input, at) == at
-    prove rules.log(input, size) == rules.log(input, at)
-  } else {
+    adding.follows_settled(rules.patterns, rules.log(input, from), input[from..size])
+  } else if not rules.hides(input, at - 1, at) {
     adding.adds_mask(rules.patterns, rules.mask, rules.log(input, at))
   }
 }

@@ -31,7 +31,6 @@ proof fn log_is_expected(rules: Rules, text: [u8], hidden: [Span], size: Int) {
     log_is_expected(rules, text, hidden, size - 1)
     prove masking.is_hidden(hidden, size - 1) == rules.hides(text, size - 1, size - 1)
     prove masking.is_joined(hidden, size - 1) == rules.hides(text, size - 2, size - 1)
-    prove masking.mask_start(hidden, size - 1) == rules.mask_start(text, size - 1)
   }
 }
 

@@ -31,13 +31,8 @@ proof fn writes_text(writer: Writer, stream: [u8], hidden: [Span], from: Int, to
   claim masked(stream, hidden, writer.patterns, writer.mask, to)
     == adding.with_text(writer.patterns, writer.mask, writer.written, stream[from..to])
 
+  // The masked stream adds those bytes one at a time, as the writer claims to.
   masking.plain_run(stream, hidden, writer.patterns, writer.mask, from, to)
-  prove every end in 0..=to - first {
-    every start in 0..=end { not is_match(writer.patterns, stream[first..to][start..end]) }
-  } by {
-    prove stream[first..to][start..end] == stream[first + start..first + end]
-    prove start == end or not is_hidden(hidden, first + start)
-  }
 }
 
 // The mask over this stretch has either just been written, or was before and may have grown.
@@ -60,23 +55,6 @@ proof fn writes_covered(writer: Writer, stream: [u8], hidden: [Span], from: Int,
     == adding.with_settings(writer.patterns, writer.written, covered, writer.settings.text.size)
 
   if not is_new {
-    prove is_hidden(hidden, from - 1)
     masking.joined_run(stream, hidden, writer.patterns, writer.mask, from, to)
-  } else {
-    masking.joined_run(stream, hidden, writer.patterns, writer.mask, from + 1, to)
-    first_byte_adds_nothing(writer.patterns, writer.written, covered)
-  }
-
-  prove covered == stream[mask_start(hidden, to - 1)..to]
-}
-
-proof fn first_byte_adds_nothing(patterns: [Pattern], before: [u8], covered: [u8]) {
-  claim adding.with_settings(patterns, before, covered, 0)
-    == adding.with_settings(patterns, before, covered, 1)
-  decreases covered.size
-
-  if covered.size == 1 { colors.one_byte_is_no_setting(covered) }
-  if covered.size > 0 {
-    first_byte_adds_nothing(patterns, before, covered[..covered.size - 1])
   }
 }
