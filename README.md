@@ -110,35 +110,39 @@ A secret that begins with a long repeat can make it far slower, if the log has t
 
 ## What's proved, and what's only tested
 
-These are proved from standard input to standard output, with and without `--basic`, for every list, every log and every way that the reads split it. The numbers are those of the rules in NOTES.md.
+These are proved from standard input to standard output, with and without `--basic`, for every list, every log and every way that the reads split it. The numbers are those of the rules in NOTES.md. A *partial match* is text that's the start of a form, and the *tail* is the text that's held back.
 1. No watched form of a secret, or of a line of 16 bytes or more of a UTF-8 secret, can be read from any part of the log that's written, even with its color codes and line breaks taken out. That holds after every write, so a failure or a signal can't break it.
 2. The finished log depends only on the list and the whole input, and not on the reads.
-3. Every match is hidden, and each run of overlapping matches gets one mask. The only other text that's hidden is a partial match that has passed the bound on the tail. All other bytes come out once, in order, but for one that would finish a form that began in a setting that was put back.
-4. Whenever the program waits for input, all that it holds back lies in a stretch that's still the start of a form.
+3. Every match is masked, and overlapping matches share one mask. All other bytes come out once and in order, with two exceptions. A partial match is masked if it outgrows the bound on the tail. So is a byte that would finish a form that began in a setting that was put back.
+4. Whenever the program waits for input, all that it holds back is part of a partial match.
 5. What it holds back then is within the bound above.
 6. A name that contains a form is replaced by the mask before the counts are written.
 
-Also proved:
-- Each mask is directly followed by the color settings that it wholly covers, each once and in order, and nothing else that it covers is put back. A setting is left out, or another byte is masked, only in a log from which a form could otherwise be read.
+Also proved, about color codes and line breaks:
+- A line break or a color code is stepped over wherever it's put in a form, and so is a line break inside a code. But a code inside another code turns the outer one into ordinary text, so a secret that they interrupt isn't masked.
+- Each mask is directly followed by the color settings that it wholly covers, each once and in order. Nothing else that it covers is put back. The two exceptions under "Colors after a mask" apply only to a log that would otherwise show a form.
 - If no mask covers a color setting, the log is just the input with masks in place of what they cover.
-- Every byte of a whole match that's under a mask with `--basic` is under one without it too, though it may then be put back as part of a setting. That needn't hold for a partial match, since longer forms raise the bound on the tail.
-- A secret and its lines get just the basic forms exactly when there's `--basic`, or the size that the parser found for its value is over 8,192 bytes.
-- The mask is the first of the five that can't overlap a form in any text, and the list is refused for want of a mask only if there's none.
-- The counts aren't written until the whole log has been, and a run that succeeds skips neither.
-- Only those forms are watched for, so a shorter line, or a line of a binary value, is no match by itself.
-- The log isn't read or written unless the list and the files have been accepted, and only writing the counts changes a file.
-- A line break or a color code is stepped over wherever it's put, and a line break even inside a code.
-- The prefilter never skips the start of a match.
-- The range of base64 digits that's taken as a secret's own is exactly those whose six bits all come from it.
-- No list of secrets can crash its parser.
 
-The six are claims on `mask_log` and `run` in src/main.stet, the size of the bound is one on `Masker.new`, and the comparison with `--basic` is `hides_basic_match`. The two on color settings are `is_simple_if_clean` and `is_simple_without_settings`. To check what they say, read src/expected.stet, src/matching.stet, src/adding.stet, `last_setting` in src/colors.stet and `reading` in src/noise.stet. The files in src/proofs/ only have the reasons.
+About what's watched:
+- Nothing is watched but the forms of the values and their long lines. So a shorter line, or a line of a binary value, isn't masked by itself.
+- The choice between all forms and just the basic ones is right: it's the basic ones exactly when there's `--basic` or the value is over 8,192 bytes. Which forms each choice gives is only tested.
+- Every byte of a whole match that's masked with `--basic` is masked without it too, though it may then be put back as part of a setting. That needn't hold for a partial match, since longer forms raise the bound on the tail.
+- The mask that's chosen is the first of `***`, `###`, `~~~`, `███` and `¤¤¤` that can't overlap a form. One is found whenever there is one.
+
+About the run:
+- No list of secrets can crash its parser.
+- The log isn't read or written unless the list and the files have been accepted. No file is changed but by writing the log or the counts.
+- The counts aren't written until the whole log has been, and a run that succeeds skips neither.
 
 Where the proofs stop:
-- "A form" is whatever `forms.of` returns for a value that the parser read, or for one of its long lines. That always includes the verbatim form. Which others there are and how they're spelled, in one layer or two, is only tested: for every byte against a model of the tables above, and for most forms against Python's encoders or bash. Reading the values and their sizes from the list is only tested too, and so is that real terminals' color codes are the ones described above.
+- Reading the values and their sizes from the list is only tested. The proofs are about the values as they were read, so a secret that's misread isn't protected.
+- Only the verbatim form is proved to be watched. That the other forms in the tables are watched and rightly spelled, in one layer or two, is only tested: for every byte against a model, and for most forms against Python's encoders or bash. That goes for base64 too, where only the arithmetic of which digits come wholly from the secret is proved.
+- That real terminals' color codes are the ones described above is only tested.
 - The numbers in the counts are only tested, against a slow model and for reads of many sizes. That includes that a setting adds nothing to them. Printing them, the warnings and the exit codes are only tested too.
 - Which lists and which files are refused is only tested, and so is that error messages show no secret or path. The streams' files are found through /dev/stdin and /dev/stdout, so they aren't protected on a system without those.
 - The bound is on bytes of the log. Nothing is proved about other memory, or about time.
 - Outside the parser, nothing says that the program can't panic. Any index or sum that the compiler couldn't prove safe is checked at run time, and so is that matches arrive in the order of their ends. A panic drops the tail.
 
 Tests also compare the output with the slow model's after every read, and run the built program on live pipes, with 10,000 secrets, with one of 8,192 bytes and one of 100 KB, with a key of 2,000 lines, with its streams redirected to files, under floods of noise, and with SIGINT, SIGTERM and SIGHUP.
+
+The six numbered rules are claims on `mask_log` and `run` in src/main.stet, where a form is whatever `forms.of` returns. The size of the bound is a claim on `Masker.new`, and the comparison with `--basic` is `hides_basic_match`. The two on color settings are `is_simple_if_clean` and `is_simple_without_settings`. To check what they say, read src/expected.stet, src/matching.stet, src/adding.stet, `last_setting` in src/colors.stet and `reading` in src/noise.stet. The files in src/proofs/ have the reasons, and src/proofs/noise.stet also has the claims on stepping over codes and line breaks.
