@@ -42,3 +42,33 @@ These gaps could hurt too, but earlier tickets accepted them:
 - A list can rule out all five masks. That refused 4 of 20 lists of 200 random binary keys.
 - A secret that begins with 3,000 zero bytes took 6 s for 1 MB of colored `A`s.
 - `> f 2> f` overwrites the start of the log.
+
+## 2027-01-07, a second review, of 163b2ca
+No new bug was found. The code is the same as above, so that bug and those questions are still open.
+
+### What was tried
+- About 23,000 random lists and logs, nine in ten of them without `--basic`, against a new model of README.md's tables. They had both layers, values of several lines, shared lines, quotes, and names that hold a form. The masks and counts agreed, in small reads and in one, and no form could be read from any log. The logs agreed too, wherever putting back every setting shows no form.
+- The tail's bound, at one byte under it, at it and one over, with and without `--basic`.
+- Waits of 400 s for the list, the log, the log's reader and the counts' reader. Also 30,000 counts and 1,000 warnings sent to a stalled reader, limits on file size and open files, 40 runs that shared a file, and ignored and stopping signals. Nothing was lost without an error.
+- A 5 GB log, which had the right size and count and took under 14 MB. A 1 MB key with a color on every byte, 100 keys, and 5,000 names for one value.
+- Lists as other tools write them, and the gaps in README.md that the first review didn't list.
+
+### For the owner to decide
+Each of these was seen, and none breaks a written rule. The worst are first. The first four show a secret, with exit code 0 and no warning.
+
+6. **Should more lists be refused as ambiguous?** Each of these is accepted, and masks none of its secrets:
+   - `env -0` makes `A=hunter2`, NUL, `B=swordfish`, NUL, which is read as one value.
+   - `printf 'A=%q\n'` makes `A=k9\!vQ\ 2x`, and Python's `shlex.quote` makes `A='it'"'"'s-k9vQ'`. Neither is unquoted.
+   - `A=hunter2` with a no-break space after it, as when it's pasted from a web page.
+7. **Should a shell word be found inside a longer word?** With `A=#k9!vQ2x`, bash's `printf %q "--password=$A"` comes out as `--password=#k9\!vQ2x`. The `#` is no longer first, so it has no backslash, and no form matches. The same goes for `-p~k9\!vQ2y`.
+8. **Should there be a warning when a value's lines aren't masked by themselves?** One Latin-1 `é` in a comment makes a whole file binary. With `#8 ` before each line, its `password = k9vQ2xLmNbYcRdFg` came out. So did all of a file whose lines are `user=deploy` and `pass=hunter2`, since both are short. And a password inside a listed JSON file shows once the file is parsed and printed again.
+9. **Are these ordinary spellings wanted?**
+   - Python's `quote(quote(s))` left `k9/vQ@2xLm` as `k9/vQ%25402xLm`, since its second layer keeps the `/`.
+   - Base64 in JSON that writes `/` as `\/`, as PHP does, came out whole when its digits had a `/`.
+   - A log in UTF-16 isn't masked, and reads plainly once its NULs are ignored.
+10. **Should the list be allowed to be standard input?** `build | logmask /dev/stdin <<< 'A=hunter2'` writes no log, and exits with 0.
+11. **Should the counts be kept from other files?** `--counts f 2>> f` replaces what `f` had. If the build makes the counts' path a link to the list during the run, the list is replaced. With `--counts /dev/fd/3 3> f`, the next write to descriptor 3 overwrites the counts. All three exit with 0.
+12. **Is the cost still acceptable in these cases?**
+    - With a secret of 3,000 zero bytes and an `x`, 20 KB of `ESC[1AA` repeated took 78 s. That's about 700 times slower than README.md's 0.2 MB/s for such a secret. No real build is likely to print it.
+    - 100 keys of 3 KB took 14 s to start, and needed 2 GB.
+13. **Should the counts be checked together with the log?** Under `--counts /dev/stdout`, a log that ends in `hunter` and a first name of `2FA` spell `hunter2`, with a line break in it.
