@@ -505,6 +505,17 @@ test "without a good list, none of the log is written, and the message shows no 
   })
 }
 
+// The list is refused, with no log and no counts.
+fn check_ambiguous(listed: Str, log: Str, line_number: Int, reason: Str) {
+  way_out = "NAME:base64=VALUE takes any value literally"
+  with_secrets(listed, tool => {
+    expect tool.run("secrets", input: log) == CommandResult {
+      exit_code: 2,
+      stderr: "logmask: line {line_number} of the secrets: {reason}; {way_out}\n",
+    }
+  })
+}
+
 test "a list that could be misread is refused, with the line, the reason and the way out"
     with scenarios {
   (listed, line_number, reason) = each(
@@ -514,13 +525,18 @@ test "a list that could be misread is refused, with the line, the reason and the
     ("A=hunter2\n# db\rB=swordfish\n", 2, "a CR with text after it could end the line"),
   )
 
-  way_out = "NAME:base64=VALUE takes any value literally"
-  with_secrets(listed, tool => {
-    expect tool.run("secrets", input: "hunter2 pa\"ss99 swordfish.\n") == CommandResult {
-      exit_code: 2,
-      stderr: "logmask: line {line_number} of the secrets: {reason}; {way_out}\n",
-    }
-  })
+  check_ambiguous(listed, "hunter2 pa\"ss99 swordfish.\n", line_number, reason)
+}
+
+test "a quoted value that goes on past its line or its closing quote is refused" with scenarios {
+  key = "Zk3vTq8LmNbYcRdFgHsZaW1uXo7PeJ4iKy2BtC6DwE9GfUhVjSlAnMpOrQ5xIz0a\nkJxWvTqLmNbYcRdFgHsZaQ=="
+  (listed, log) = each(
+    ("KEY=\"{key}\"\n", "{key}\n"),
+    ("A=\"hunter2\";\n", "x hunter2.\n"),
+    ("A='it'\"'\"'s-k9vQ'\n", "x it's-k9vQ.\n"),
+  )
+
+  check_ambiguous(listed, log, 1, "the first quote is left open or closed early")
 }
 
 test "CRLF, and a # or a backslash that has only one meaning, are accepted" with scenarios {
