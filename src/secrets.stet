@@ -35,8 +35,15 @@ pub fn BadLine.message(self) -> Text {
 const name_bytes = ascii_set_where(c => c is 'a'..='z' | 'A'..='Z' | '0'..='9' | '_' | '-' | '.')
 
 pub fn parse(file: [u8]) -> List<Secret> fails BadLine {
+  // A value that starts with a quote is read without its quotes, or else the list is refused.
+  claim if succeeds {
+    every line in file.lines() { is_unquoted_in(result, line) }
+  }
+
   var secrets = List<Secret>(), names = Set<Text>()
   for index, line in file.lines() {
+    invariant every i in 0..index { is_unquoted_in(secrets, file.lines()[i]) }
+
     line_number = index + 1
     if line.trim_end().has('\r') { fail BadLine { line_number, problem: :maybe_line_end } }
     if line.trim().is_empty() or line.starts_with("#") { continue }
@@ -50,6 +57,8 @@ pub fn parse(file: [u8]) -> List<Secret> fails BadLine {
 }
 
 fn parse_line(line: [u8], line_number: Int) -> Secret fails Problem {
+  claim if succeeds and quoted_value(line) is some(quoted) { has_inside(result.values, quoted) }
+
   (label, some(written)) = line.cut('=') else fail :bad_line
 
   // This is a bare token that ends in ==. Taken as a name, it would go unmasked, and be printed
@@ -88,4 +97,24 @@ fn readings(written: [u8]) -> List<List<u8>> fails Problem {
   }
 
   if bare == written { [written] } else { [written, bare] }
+}
+
+// The trimmed value of a NAME=VALUE, if that starts with a quote.
+spec fn quoted_value(line: [u8]) -> [u8]? {
+  (label, some(written)) = line.cut('=') else return none
+  if line.starts_with("#") or label.ends_with(":base64") { return none }
+  value = written.trim()
+  if value.size > 0 and value[0] is '"' | '\'' { value } else { none }
+}
+
+// Whether one of the values is all that's quoted, with no more quotes of that kind in it.
+spec fn has_inside(values: [List<u8>], quoted: [u8]) -> Bool {
+  any value in values {
+    quoted == [quoted[0]] + value + [quoted[0]] and not value.has(quoted[0])
+  }
+}
+
+spec fn is_unquoted_in(listed: [Secret], line: [u8]) -> Bool {
+  quoted = quoted_value(line) else return true
+  any secret in listed { has_inside(secret.values, quoted) }
 }
