@@ -18,6 +18,7 @@ All but 8 hold both with and without `--basic`.
 8. Every byte of a whole match that `--basic` hides is also hidden without it.
 9. A log with no color setting under any mask comes out with just its masks in place of what they cover. Putting a setting back adds nothing to the counts.
 10. Of the bytes under a mask, only those of color settings are ever put back.
+11. If the value of a `NAME=VALUE` starts with a quote, either the list is refused or the value is masked without its quotes.
 
 ## Other rules that a user would notice
 - A partial match that color codes or line breaks stretch past the tail's bound is masked, though it may be innocent. The bound is lower with `--basic`, so that can mask a partial match that's otherwise released.

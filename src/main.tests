@@ -546,6 +546,14 @@ test "CRLF, and a # or a backslash that has only one meaning, are accepted" with
   })
 }
 
+test "quotes of the other kind, or after the start, are part of the value" with scenarios {
+  listed = "A=\"it's-k9vQ\"\nB= '\{\"p\":\"x9Zq\"}' \nC=ab\"cd'77\nD:base64=Imh1bnRlcjIiOw==\n"
+  with_secrets(listed, tool => {
+    expect tool.run("secrets", input: `it's-k9vQ, {"p":"x9Zq"}, ab"cd'77, "hunter2";, hunter2.`)
+      == CommandResult { stdout: "***, ***, ***, ***, hunter2.", stderr: "A 1\nB 1\nC 1\nD 1\n" }
+  })
+}
+
 test "an empty list passes the log through, with a warning" with scenarios {
   with_secrets("", tool => {
     expect tool.run("secrets", input: "a\n") == CommandResult {

@@ -23,6 +23,7 @@ pub table Problem | message: LogLine                                 | is_ambigu
   maybe_comment   | "a # after a space or tab could start a comment" | true
   maybe_escape    | "a backslash in quotes could be an escape"       | true
   maybe_line_end  | "a CR with text after it could end the line"     | true
+  unclear_quote   | "the first quote is left open or closed early"   | true
 }
 
 pub data BadLine { line_number: Int, problem: Problem }
@@ -91,9 +92,11 @@ fn parse_line(line: [u8], line_number: Int) -> Secret fails Problem {
 // secret, so this returns both readings, with the written one first.
 fn readings(written: [u8]) -> List<List<u8>> fails Problem {
   var bare = written.trim()
-  if bare.size >= 2 and bare[0] is '"' | '\'' and bare[bare.size - 1] == bare[0] {
-    if bare.has('\\') { fail :maybe_escape }
-    bare = bare[1..bare.size - 1]
+  if bare.first() is some(quote) and quote is '"' | '\'' {
+    inside = bare[1..].strip_suffix([quote]) else fail :unclear_quote
+    if inside.has('\\') { fail :maybe_escape }
+    if inside.has(quote) { fail :unclear_quote }
+    bare = inside
   }
 
   if bare == written { [written] } else { [written, bare] }

@@ -13,7 +13,8 @@ test described {
   `A= "b"`            => `A< "b"|b|"b">`
   "A:base64=YQo="     => "A<a\n|a>"
   "A:base64=IA=="     => "A< >"
-  `A="b'`             => `A<"b'>`
+  `A="b'c"`           => `A<"b'c"|b'c>`
+  `A=b"c'`            => `A<b"c'>`
 }
 
 fn has_text_after_cr(line: [u8]) -> Bool {
@@ -24,10 +25,15 @@ fn is_quoted(value: [u8]) -> Bool {
   value.size > 1 and ["'", `"`].any(quote => value.starts_with(quote) and value.ends_with(quote))
 }
 
+fn has_unclear_quote(value: [u8]) -> Bool {
+  `"'`.bytes.any(quote => value.first() == quote and value[1..].find(quote) != value.size - 2)
+}
+
 // Whether README.md's rules refuse this as the VALUE of a NAME=VALUE.
 fn could_be_misread(written: [u8]) -> Bool {
   written.replace("\t", " ").contains(" #")
     or is_quoted(written.trim()) and written.has('\\')
+    or has_unclear_quote(written.trim())
     or has_text_after_cr(written)
 }
 
@@ -71,6 +77,9 @@ test refusal {
   "A:base64=Cg=="      => (1, :empty_value)
   "A='b\t#c'"          => (1, :maybe_comment)
   `A= 'b\c' `          => (1, :maybe_escape)
+  `A="b'`              => (1, :unclear_quote)
+  `A='`                => (1, :unclear_quote)
+  `A= "b"c"`           => (1, :unclear_quote)
   "A:base64=YW\rJj"    => (1, :maybe_line_end)
 }
 
