@@ -505,6 +505,16 @@ test "without a good list, none of the log is written, and the message shows no 
   })
 }
 
+test "a bare token is refused, even with white space after it" with scenarios {
+  token = "bXlzZWNyZXRwYXNzZHh4eA=="
+  with_secrets(token + each(" \n", "\t\n", "\r"), tool => {
+    expect tool.run("secrets", input: "auth {token}\n") == CommandResult {
+      exit_code: 2,
+      stderr: "logmask: line 1 of the secrets: expected NAME=VALUE or NAME:base64=VALUE\n",
+    }
+  })
+}
+
 // The list is refused, with no log and no counts.
 fn check_ambiguous(listed: Str, log: Str, line_number: Int, reason: Str) {
   way_out = "NAME:base64=VALUE takes any value literally"
