@@ -83,12 +83,27 @@ test refusal {
   "A:base64=YW\rJj"    => (1, :maybe_line_end)
 }
 
+const white_space: List<Text> = ["", " ", "\t", "\r", "\u{c}", " \t\r", "\r\n"]
+
+test "a line that's just a base64 token is refused, whatever space is around it" (key: List<u8>) {
+  // These three sizes give each kind of padding.
+  for size in 1..=3 {
+    bytes = key + List.filled(size, u8(0xfb))
+    for url in [false, true] {
+      token = codec.base64_with(bytes, codec.Base64Options { url, padded: true })
+      for before in white_space {
+        for after in white_space { expect refusal("A=b\n{before}{token}{after}") is not none }
+      }
+    }
+  }
+}
+
 // Every text of up to this many of the bytes that another reader of lists might treat specially.
 fn awkward_texts(max_size: Int) -> List<Text> {
   if max_size == 0 { return [""] }
   var texts: List<Text> = [""]
   for rest in awkward_texts(max_size - 1) {
-    for first in "a \t\r#\"'\\".chars { texts.push("{first}{rest}") }
+    for first in "a= \t\r#\"'\\".chars { texts.push("{first}{rest}") }
   }
 
   texts
@@ -98,8 +113,9 @@ test "a value is masked as it's written, unless it could be misread or is empty"
   for written in awkward_texts(5) {
     value = written.trim()
     is_empty = value.size == if is_quoted(value) { 2 } else { 0 }
+    is_padding = value.replace("=", "").is_empty()
     file = "A=b\r\nB={written}\nC=d"
-    if is_empty or could_be_misread(written) {
+    if is_empty or is_padding or could_be_misread(written) {
       expect parse(file) fails BadLine { line_number: 2, .. }
     } else {
       expect parse(file)[1].values.has(copy value.bytes)
