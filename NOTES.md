@@ -36,7 +36,8 @@ All but 8 hold both with and without `--basic`.
 - A value of more than 8,192 bytes gets only the basic forms, and a warning. Its size includes any quotes and spaces around it, and decides for all its readings and lines.
 - In longer base64 data, the digit at each end that the secret shares with its neighbor may stay. It has at most four of the secret's bits.
 - A value is masked both with and without the spaces and line breaks around it. So it is with the quotes around a `NAME=VALUE`.
-- A value that's empty or all noise is refused, and so is one of only `=` signs, whose line is probably a bare token. There's no minimum size, so a very short secret masks much innocent text.
+- A value that's empty or all noise is refused. There's no minimum size, so a very short secret masks much innocent text.
+- A value of `=` signs is accepted if it's in quotes, or has white space between them, since no bare token ends like that.
 - An empty list masks nothing, and gets a warning.
 - In the counts, a name that contains a form of any secret is replaced by the mask. A count is always shown, even if its digits happen to be a secret.
 - An error message never quotes a path or an unknown option, since either could be a secret.

@@ -27,6 +27,8 @@ Rather than guess what was meant, it refuses a list in which:
 - such a value, once trimmed, starts with `"` or `'`, and the next quote of that kind isn't its last byte, as in `A="hunter2";` or a quoted value of two lines; or
 - any line, even a comment, has a CR with something other than white space after it.
 
+A value that's written as only `=` signs, with or without white space around them, is refused too. Its line is probably a bare token that ends in `==`.
+
 `NAME:base64=VALUE` takes any value literally. CRLF lists, `A=ab#cd`, `A=pa\ss`, `A="it's"` and `A=ab"cd` are fine as they are.
 
 A build may indent a key, or put a prefix on each of its lines. So a value is also split at every CR and LF, and each line is masked by itself, without the white space around it and in every form. Those masks count for its secret. There are two limits:

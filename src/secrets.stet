@@ -64,7 +64,8 @@ fn parse_line(line: [u8], line_number: Int) -> Secret fails Problem {
 
   // This is a bare token that ends in ==. Taken as a name, it would go unmasked, and be printed
   // too.
-  if not written.is_empty() and written.all(byte => byte == '=') { fail :bad_line }
+  trimmed = written.trim()
+  if not trimmed.is_empty() and trimmed.all(byte => byte == '=') { fail :bad_line }
 
   encoded_name = label.strip_suffix(":base64")
   if encoded_name is none and (line.contains(" #") or line.contains("\t#")) { fail :maybe_comment }
@@ -75,7 +76,7 @@ fn parse_line(line: [u8], line_number: Int) -> Secret fails Problem {
   var values: List<List<u8>> = if encoded_name is none {
     readings(written)
   } else {
-    [codec.from_base64(written.trim()) else fail :bad_base64]
+    [codec.from_base64(trimmed) else fail :bad_base64]
   }
 
   if values.any(value => noise.strip(value).is_empty()) { fail :empty_value }
