@@ -549,6 +549,11 @@ test "a quoted value that goes on past its line or its closing quote is refused"
   check_ambiguous(listed, log, 1, "the first quote is left open or closed early")
 }
 
+test "a list from env -0 is refused" with scenarios {
+  listed = "A=hunter2\u{0}B=swordfish\u{0}"
+  check_ambiguous(listed, "hunter2 swordfish.\n", 1, "a NUL byte could end the line")
+}
+
 test "CRLF, and a # or a backslash that has only one meaning, are accepted" with scenarios {
   with_secrets("# the # list\r\nA=ab#cd\r\nB=pa\\ss\r\nC:base64=aHVudGVyMiAjIGRi\r\n", tool => {
     expect tool.run("secrets", input: "ab#cd, pa\\ss, hunter2 # db, hunter2.\n")
