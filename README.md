@@ -24,8 +24,9 @@ It's a file or a pipe, with a `NAME=VALUE` on each line. For a secret that's bin
 Rather than guess what was meant, it refuses a list in which:
 - a `NAME=VALUE` line has a space or tab directly before a `#`, even within quotes;
 - such a value, once trimmed, is in matching quotes of either kind and has a backslash;
-- such a value, once trimmed, starts with `"` or `'`, and the next quote of that kind isn't its last byte, as in `A="hunter2";` or a quoted value of two lines; or
-- any line, even a comment, has a CR with something other than white space after it.
+- such a value, once trimmed, starts with `"` or `'`, and the next quote of that kind isn't its last byte, as in `A="hunter2";` or a quoted value of two lines;
+- any line, even a comment, has a CR with something other than white space after it; or
+- any line, even a comment, has a NUL byte, as in a list from `env -0`.
 
 A value that's written as only `=` signs, with or without white space around them, is refused too. Its line is probably a bare token that ends in `==`.
 

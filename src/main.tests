@@ -561,11 +561,15 @@ test "CRLF, and a # or a backslash that has only one meaning, are accepted" with
   })
 }
 
-test "quotes of the other kind, or after the start, are part of the value" with scenarios {
-  listed = "A=\"it's-k9vQ\"\nB= '\{\"p\":\"x9Zq\"}' \nC=ab\"cd'77\nD:base64=Imh1bnRlcjIiOw==\n"
+test "other quotes and = signs are accepted, and :base64 takes any value" with scenarios {
+  listed = "A=\"it's-k9vQ\"\nB= '\{\"p\":\"x9Zq\"}' \nC=ab\"cd'77\nD==wR4z==\n"
+    + "E:base64=Imh1bnRlcjIiOw==\nF:base64=bnVsAGJ5dGU=\n"
+  log = `it's-k9vQ, {"p":"x9Zq"}, ab"cd'77, =wR4z==, "hunter2";, hunter2, ` + "nul\u{0}byte.\n"
   with_secrets(listed, tool => {
-    expect tool.run("secrets", input: `it's-k9vQ, {"p":"x9Zq"}, ab"cd'77, "hunter2";, hunter2.`)
-      == CommandResult { stdout: "***, ***, ***, ***, hunter2.", stderr: "A 1\nB 1\nC 1\nD 1\n" }
+    expect tool.run("secrets", input: log) == CommandResult {
+      stdout: "***, ***, ***, ***, ***, hunter2, ***.\n",
+      stderr: "A 1\nB 1\nC 1\nD 1\nE 1\nF 1\n",
+    }
   })
 }
 

@@ -23,6 +23,7 @@ pub table Problem | message: LogLine                                 | is_ambigu
   maybe_comment   | "a # after a space or tab could start a comment" | true
   maybe_escape    | "a backslash in quotes could be an escape"       | true
   maybe_line_end  | "a CR with text after it could end the line"     | true
+  maybe_nul_end   | "a NUL byte could end the line"                  | true
   unclear_quote   | "the first quote is left open or closed early"   | true
 }
 
@@ -47,6 +48,7 @@ pub fn parse(file: [u8]) -> List<Secret> fails BadLine {
 
     line_number = index + 1
     if line.trim_end().has('\r') { fail BadLine { line_number, problem: :maybe_line_end } }
+    if line.has(0) { fail BadLine { line_number, problem: :maybe_nul_end } }
     if line.trim().is_empty() or line.starts_with("#") { continue }
     secret = parse_line(line, line_number) catch problem { fail BadLine { line_number, problem } }
     if names.has(secret.name) { fail BadLine { line_number, problem: :repeated_name } }

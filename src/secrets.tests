@@ -35,6 +35,7 @@ fn could_be_misread(written: [u8]) -> Bool {
     or is_quoted(written.trim()) and written.has('\\')
     or has_unclear_quote(written.trim())
     or has_text_after_cr(written)
+    or written.has(0)
 }
 
 test "however a value is listed, it's also read without the space around it" (middle: List<u8>) {
@@ -81,6 +82,9 @@ test refusal {
   `A='`                => (1, :unclear_quote)
   `A= "b"c"`           => (1, :unclear_quote)
   "A:base64=YW\rJj"    => (1, :maybe_line_end)
+  "A=b\n# c\u{0}"      => (2, :maybe_nul_end)
+  "A=b\n\u{0}"         => (2, :maybe_nul_end)
+  "A:base64=YQ==\u{0}" => (1, :maybe_nul_end)
 }
 
 const white_space: List<Text> = ["", " ", "\t", "\r", "\u{c}", " \t\r", "\r\n"]
@@ -103,7 +107,7 @@ fn awkward_texts(max_size: Int) -> List<Text> {
   if max_size == 0 { return [""] }
   var texts: List<Text> = [""]
   for rest in awkward_texts(max_size - 1) {
-    for first in "a= \t\r#\"'\\".chars { texts.push("{first}{rest}") }
+    for first in "a= \t\r\u{0}#\"'\\".chars { texts.push("{first}{rest}") }
   }
 
   texts
@@ -134,8 +138,8 @@ test "however a tool ends its entries, no secret is lost without a refusal" {
   }
 }
 
-test "a comment is skipped, unless a CR in it could hide a secret's line" {
+test "a comment is skipped, unless a CR or a NUL in it could hide a secret's line" {
   for text in awkward_texts(4) {
-    expect (refusal("#{text}\nA=b") is not none) == has_text_after_cr(text)
+    expect (refusal("#{text}\nA=b") is not none) == (has_text_after_cr(text) or text.has(0))
   }
 }
