@@ -46,6 +46,11 @@ test "a # or a ~ gets the listed forms, whatever comes before it" {
   }
 }
 
+test "a slash gets the listed forms, beside any byte or what looks like its own escape" {
+  for byte in 0..256 { expect has_the_listed_forms(concat(["/", [u8(byte)], "/"])) }
+  for escape in ["%2F", "%2f", "%252F", `\/`] { expect has_the_listed_forms("/{escape}") }
+}
+
 // Drawn bytes are seldom UTF-8.
 test "any text gets the listed forms and no others" (text: Text) {
   for ending in ["~", "\u{7f}", "\u{8}é\u{c}", "\u{ffff}\u{10000}"] {

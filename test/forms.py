@@ -75,7 +75,9 @@ OTHER_SPELLINGS = [
 
 SECOND_LAYER = [
     on_text(lambda text: json.dumps(text, ensure_ascii=False)[1:-1]),
+    on_text(lambda text: json.dumps(text, ensure_ascii=False)[1:-1].replace("/", "\\/")),
     lambda text: urllib.parse.quote_from_bytes(text, safe="").encode(),
+    lambda text: urllib.parse.quote_from_bytes(text).encode(),
     on_text(shell_quote),
     base64.b64encode,
     base64.urlsafe_b64encode,
