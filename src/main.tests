@@ -99,6 +99,12 @@ test "other tools' entities and quoting are masked" with scenarios {
   ])
 }
 
+test "a shell word is masked inside a longer word" with scenarios {
+  with_scope(:full, "A=#k9!vQ2x\n", tool => {
+    expect tool.masked(`--password=#k9\!vQ2x`) == "--password=***"
+  })
+}
+
 test "hex is masked in either case but not in a mix, unless there's --basic" with scenarios {
   log = "6a6b6c6d 6A6B6C6D 6a6B6c6D"
   with_secrets("A=jklm", tool => {
