@@ -40,9 +40,13 @@ test "any secret gets the listed forms and no others" (picks: List<u8>) {
   }
 }
 
-test "a # or a ~ gets the listed forms, whatever comes before it" {
+test "a # or a ~ gets the listed forms, whatever comes before or after it" {
   for lead in ["", "a", "=", ":", "#", "~", " ", "=a", "\n", "=\n"] {
-    for mark in ["#", "~"] { expect has_the_listed_forms("{lead}{mark}z") }
+    for mark in ["#", "~"] {
+      for rest in ["z", "", "!z", "=~z", "'/z"] {
+        expect has_the_listed_forms("{lead}{mark}{rest}")
+      }
+    }
   }
 }
 

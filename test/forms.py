@@ -10,6 +10,7 @@ import json
 import os
 import re
 import shlex
+import string
 import subprocess
 import urllib.parse
 import xml.sax.saxutils
@@ -20,6 +21,9 @@ NOISE = [b"\n", b"\r\n", b"\x1b[01;31m\x1b[K", b"\x1b(B\x1b[m"]
 SECRETS = [b"k%03d" % byte + b"x" * (byte % 5) + bytes([byte]) + b"'\"\\&z" for byte in range(256)]
 SECRETS += [b"all" + bytes(range(256)) + b"z"]
 SECRETS += ["pässwörd-密码".encode(), b"q''\"\"\\\\q", b"\xfb\xef\xbe\xff\xff\xff\xfb\xef\xbe"]
+
+# Each punctuation mark comes first, but for the * that would change the mask.
+SECRETS += [f"{mark}k9!v'Q=~2/x".encode() for mark in string.punctuation.replace("*", "")]
 
 # Text with each character up to U+00FF, and with those where UTF-8 or UTF-16 changes its length.
 CODES = [*range(0x80, 0x100), 0x7FF, 0x800, 0xD7FF, 0xE000, 0xFFFF, 0x10000, 0x1F511, 0x10FFFF]
@@ -89,9 +93,13 @@ def bash_spellings(secret):
     if not re.fullmatch(rb"[ -~]+", secret):
         return []
 
-    command = ["bash", "-c", r'V=$1; printf "%q\n" "$V"; declare -p V', "bash", secret]
-    word, declaration = subprocess.check_output(command).splitlines()
-    return [word, declaration.removeprefix(b'declare -- V="')[:-1]]
+    # How it spells a byte may depend on what comes before it in the word.
+    leads = [b"", b"-p", b"--password=", b"user:", b"dir/"]
+    command = ["bash", "-c", r'V=$1; printf "%q\n" "$@"; declare -p V', "bash"]
+    command += [lead + secret for lead in leads]
+    *words, declaration = subprocess.check_output(command).splitlines()
+    words = [word.removeprefix(lead) for word, lead in zip(words, leads, strict=True)]
+    return words + [declaration.removeprefix(b'declare -- V="')[:-1]]
 
 
 def cases(secret, is_basic):
