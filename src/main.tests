@@ -105,6 +105,27 @@ test "a shell word is masked inside a longer word" with scenarios {
   })
 }
 
+test "slashes in a second layer, and words within words, count like any form" with scenarios {
+  extra = """
+    ?next=k9/vQ%25402xLm
+    \{"auth":"azk\\/dlE\\/Mng\\/TG03"}
+    + login --password=#k9\\!vQ2x -p~p7\\&wR4z \\#k9\\!vQ2x
+    \{"cmd":"login -p~p7\\\\&wR4z"}
+    """
+  masked = """
+    ?next=***
+    \{"auth":"***"}
+    + login --password=*** -p*** ***
+    \{"cmd":"login -p***"}
+    """
+  with_secrets("A=k9/vQ@2xLm\nB=k9?vQ?2x?Lm7\nC=#k9!vQ2x\nD=~p7&wR4z\n", tool => {
+    expect tool.run("secrets", input: "{extra}\nplain k9/vQ@2xLm.\n") == match tool.scope {
+      :basic => CommandResult { stdout: "{extra}\nplain ***.\n", stderr: "A 1\nB 0\nC 0\nD 0\n" }
+      :full => CommandResult { stdout: "{masked}\nplain ***.\n", stderr: "A 2\nB 1\nC 2\nD 2\n" }
+    }
+  })
+}
+
 test "hex is masked in either case but not in a mix, unless there's --basic" with scenarios {
   log = "6a6b6c6d 6A6B6C6D 6a6B6c6D"
   with_secrets("A=jklm", tool => {

@@ -142,7 +142,8 @@ fn quotings(secret: [u8]) -> List<List<u8>> {
     secret.replace("'", `'"'"'`),
     with_backslashes(secret, at => secret[at] is '\'' | '\\'),
     with_backslashes(secret, at => secret[at] is '"' | '$' | '`' | '\\'),
-    with_backslashes(secret, at => is_special_in_shell_word(secret, at)),
+    with_backslashes(secret, at => is_special_in_shell_word(secret, at, starts_word: true)),
+    with_backslashes(secret, at => is_special_in_shell_word(secret, at, starts_word: false)),
   ]
 }
 
@@ -158,11 +159,12 @@ fn with_backslashes(secret: [u8], needs_one: fn(Int) -> Bool) -> List<u8> {
 
 const shell_specials = ascii_set(" !\"$&'()*,;<>?[\\]^`\{|}")
 
-// These are the bytes that bash's printf %q escapes.
-fn is_special_in_shell_word(word: [u8], at: Int) -> Bool {
-  match word[at] {
-    '#' => at == 0
-    '~' => at == 0 or word[at - 1] is '=' | ':'
-    else => shell_specials.has(word[at])
+// These are the bytes that bash's printf %q escapes. The secret may start the word, or follow
+// other text in it.
+fn is_special_in_shell_word(secret: [u8], at: Int, starts_word: Bool) -> Bool {
+  match secret[at] {
+    '#' | '~' if at == 0 => starts_word
+    '~' => secret[at - 1] is '=' | ':'
+    else => shell_specials.has(secret[at])
   }
 }
