@@ -1,21 +1,18 @@
 # Notes
 
 ## Open questions about the spec
-- Putting back every color setting would break rule 1 on a few logs, so there the rule wins. Is this the way that the owner wants it kept?
-  - A setting in which a form would end isn't put back, such as `ESC[31m` if `31` is a secret.
-  - A form may begin in a setting and end in the text after it, as `mango-77` would in `***ESC[0mango-77`. Its last byte then gets a mask, which isn't counted: `***ESC[0mango-7***`. So for rule 4, that byte is taken to be part of a match, though it's one only in the output. To leave out the setting instead, it would have to hold back that text and any number of settings, against rules 4 and 5.
-- Does "hidden" in rule 8 mean "under a mask"? It's taken to. A match may begin or end inside a setting that only a form that `--basic` doesn't watch covers whole. That setting is then put back only without `--basic`, with the match's bytes in it. With the secrets `1m2pass` and `hunter2`, `68756e7465723ESC[31m2pass` becomes `***ESC[31m`, where `--basic` gives `68756e7465723ESC[3***`.
+None.
 
 ## Rules that must always hold
 All but 8 hold both with and without `--basic`.
-1. No watched form of a secret, of one layer or two, reaches the output, even if color codes or line wraps interrupt it. Nor does any watched form of a line of 16 bytes or more of a UTF-8 secret, whatever is printed around it.
+1. No watched form of a secret, of one layer or two, reaches the output, even if color codes or line wraps interrupt it. Nor does any watched form of a line of 16 bytes or more of a UTF-8 secret, whatever is printed around it. This outranks putting a color setting back, so one in which a form would end stays hidden.
 2. The log and the counts are the same wherever the reads split the input.
 3. Overlapping matches become one mask that covers them all.
-4. Text that can no longer be part of a match is released at once, unchanged.
+4. Text that can no longer be part of a match is released at once, unchanged. The exception is a byte that would finish a form begun in a setting that was put back. It gets a mask, which isn't counted.
 5. The tail that's held back is bounded, whatever the log contains.
 6. The counts, the warnings and the error messages never show a secret.
 7. A refused run writes no log and no counts, changes no file, and shows no secret or path.
-8. Every byte of a whole match that `--basic` hides is also hidden without it.
+8. Every byte of a whole match that `--basic` hides is also hidden without it. "Hidden" means "under a mask", so such a byte may still be put back as part of a color setting.
 9. A log with no color setting under any mask comes out with just its masks in place of what they cover. Putting a setting back adds nothing to the counts.
 10. Of the bytes under a mask, only those of color settings are ever put back.
 11. If the value of a `NAME=VALUE` starts with a quote, either the list is refused or the value is masked without its quotes.
