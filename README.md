@@ -32,6 +32,10 @@ A value that's written as only `=` signs, with or without white space around the
 
 `NAME:base64=VALUE` takes any value literally. CRLF lists, `A=ab#cd`, `A=pa\ss`, `A="it's"` and `A=ab"cd` are fine as they are.
 
+Nothing in a value is interpreted but the white space and the quotes around it. So the backslashes that `printf %q` adds, or a pasted no-break space, are taken as part of the secret.
+
+The list can't be standard input, since the log is read from there.
+
 A build may indent a key, or put a prefix on each of its lines. So a value is also split at every CR and LF, and each line is masked by itself, without the white space around it and in every form. Those masks count for its secret. There are two limits:
 - The value has to be valid UTF-8. A binary one is only masked whole.
 - The trimmed line has to have 16 bytes or more, not counting color codes. A shorter one, such as `}` or the last few digits of a key, is only masked as part of the whole value.
@@ -77,8 +81,10 @@ That finds a registry login, which is base64 within base64, a URL that was quote
 
 These aren't found:
 - a third layer;
-- a mix of spellings within one layer; or
-- a copy with a wrap or a color code that was added between the layers.
+- a mix of spellings within one layer;
+- a copy with a wrap or a color code that was added between the layers;
+- bash's `$'…'` spelling; or
+- a secret in a log that's in UTF-16.
 
 A value of more than 8,192 bytes as listed (after decoding, for `:base64`) gets only the basic forms, and so do its lines. Unless there's `--basic`, a warning on standard error gives its line number before the log is read. The exit code is unaffected.
 
@@ -108,12 +114,12 @@ These were measured on one 2 GHz core, with passwords of 32 random letters, digi
 |-:|-|-:|-:|-:|
 | 20 | | 0.02 s | 0.7 s | 4.5 MB |
 | 20 | `--basic` | 0.002 s | 0.6 s | 1.4 MB |
-| 200 | | 0.2 s | 1.1 s | 33 MB |
+| 200 | | 0.2 s | 1.1 s | 35 MB |
 | 200 | `--basic` | 0.01 s | 0.8 s | 3.2 MB |
-| 10,000 | | 10 s | 13 s | 1,440 MB |
+| 10,000 | | 10 s | 13 s | 1,520 MB |
 | 10,000 | `--basic` | 0.6 s | 1.8 s | 107 MB |
 
-A list of 200 such passwords and a 3 KB key starts in 0.3 s, and needs 53 MB. Secrets of only letters and digits have fewer distinct forms, so 10,000 start in 2.7 s and need 320 MB. One value of 8,192 bytes, in short lines full of punctuation, takes 2 s and 350 MB.
+A list of 200 such passwords and a 3 KB key starts in 0.3 s, and needs 53 MB. Secrets of only letters and digits have fewer distinct forms, so 10,000 start in 2.7 s and need 320 MB. One value of 8,192 bytes, in short lines full of punctuation, takes 2 s and 450 MB.
 
 A log of nothing but matches ran at 15 to 20 MB/s, and one of nothing but color settings under a mask at 12 MB/s. One binary secret of 1 MB needs about 600 MB. A 1 MB key of 13,000 lines needs 450 MB, and takes 3 s to start.
 
@@ -142,18 +148,19 @@ About what's watched:
 
 About the run:
 - No list of secrets can crash its parser.
+- If the value of a `NAME=VALUE` starts with a quote, the parser either refuses the list or gives all that's between the quotes as a value to mask. Then the closing quote is the trimmed value's last byte, and there's no other of that kind.
 - The log isn't read or written unless the list and the files have been accepted. No file is changed but by writing the log or the counts.
 - The counts aren't written until the whole log has been, and a run that succeeds skips neither.
 
 Where the proofs stop:
-- Reading the values and their sizes from the list is only tested. The proofs are about the values as they were read, so a secret that's misread isn't protected.
+- Apart from that rule on quotes, reading the values and their sizes from the list is only tested. The other proofs are about the values as they were read, so a secret that's misread isn't protected.
 - Only the verbatim form is proved to be watched. That the other forms in the tables are watched and rightly spelled, in one layer or two, is only tested: for every byte against a model, and for most forms against Python's encoders or bash. That goes for base64 too, where only the arithmetic of which digits come wholly from the secret is proved.
 - That real terminals' color codes are the ones described above is only tested.
 - The numbers in the counts are only tested, against a slow model and for reads of many sizes. That includes that a setting adds nothing to them. Printing them, the warnings and the exit codes are only tested too.
-- Which lists and which files are refused is only tested, and so is that error messages show no secret or path. The streams' files are found through /dev/stdin and /dev/stdout, so they aren't protected on a system without those.
+- Which other lists and which files are refused is only tested, as is that a well-quoted list is accepted, and that error messages show no secret or path. The streams' files are found through /dev/stdin and /dev/stdout, so they aren't protected on a system without those.
 - The bound is on bytes of the log. Nothing is proved about other memory, or about time.
 - Outside the parser, nothing says that the program can't panic. Any index or sum that the compiler couldn't prove safe is checked at run time, and so is that matches arrive in the order of their ends. A panic drops the tail.
 
 Tests also compare the output with the slow model's after every read, and run the built program on live pipes, with 10,000 secrets, with one of 8,192 bytes and one of 100 KB, with a key of 2,000 lines, with its streams redirected to files, under floods of noise, and with SIGINT, SIGTERM and SIGHUP.
 
-The six numbered rules are claims on `mask_log` and `run` in src/main.stet, where a form is whatever `forms.of` returns. The size of the bound is a claim on `Masker.new`, and the comparison with `--basic` is `hides_basic_match`. The two on color settings are `is_simple_if_clean` and `is_simple_without_settings`. To check what they say, read src/expected.stet, src/matching.stet, src/adding.stet, `last_setting` in src/colors.stet and `reading` in src/noise.stet. The files in src/proofs/ have the reasons, and src/proofs/noise.stet also has the claims on stepping over codes and line breaks.
+The six numbered rules are claims on `mask_log` and `run` in src/main.stet, where a form is whatever `forms.of` returns. The size of the bound is a claim on `Masker.new`, the rule on quotes is one on `secrets.parse`, and the comparison with `--basic` is `hides_basic_match`. The two on color settings are `is_simple_if_clean` and `is_simple_without_settings`. To check what they say, read src/expected.stet, src/matching.stet, src/adding.stet, `last_setting` in src/colors.stet and `reading` in src/noise.stet. The files in src/proofs/ have the reasons, and src/proofs/noise.stet also has the claims on stepping over codes and line breaks.
