@@ -403,6 +403,8 @@ proof fn begins_inside(patterns: Automaton, was: Scanner, now: Scanner, byte: u8
   } by {
     // The first track had read the same bytes, but for the last, and taken them for ordinary text.
     prove was.is_track(patterns, was.tracks[0])
+
+    // So the stretch begins where that track's did, when it was one byte shorter.
     prove now.start(track, count) == was.start(was.tracks[0], count - 1)
     reading_moves(patterns, was, now, byte, now.start(track, count))
   }
@@ -487,7 +489,6 @@ proof fn closes(patterns: Automaton, was: Scanner, now: Scanner, byte: u8) {
 
   suffixes.begun_goes_on(patterns.patterns, was.after_escape(), byte)
   tracks_move(patterns, was, now, byte)
-  prove every start in now.resumed_at..first { reading(now.since(start)).ends_with_noise }
 }
 
 proof fn none_grows_earlier(patterns: Automaton, scanner: Scanner, earliest: Int) {

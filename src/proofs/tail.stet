@@ -55,6 +55,7 @@ proof fn writes_covered(writer: Writer, stream: [u8], hidden: [Span], from: Int,
     == adding.with_settings(writer.patterns, writer.written, covered, writer.settings.text.size)
 
   if not is_new {
+    // The mask was already written, so these bytes add only their settings.
     masking.joined_run(stream, hidden, writer.patterns, writer.mask, from, to)
   }
 }
