@@ -46,6 +46,31 @@ test "each kind of form is masked" with scenarios {
   })
 }
 
+test "entities, doubled quotes and base64 at each alignment are basic forms" with scenarios {
+  log = """
+    <b>k9&gt;&quot;v&#39;Q?~2x</b>
+    "k9>""v'Q?~2x",7
+    values ('k9>"v''Q?~2x')
+    azk+InYnUT9+Mnggb2s=
+    dWs5PiJ2J1E/fjJ4IG9r
+    dTprOT4ididRP34yeCBvaw==
+    azk-InYnUT9-Mng=.
+    """
+  masked = """
+    <b>***</b>
+    "***",7
+    values ('***')
+    ***gb2s=
+    dW***IG9r
+    dTp***CBvaw==
+    ***.
+    """
+  with_scope(:basic, "A=k9>\"v'Q?~2x\n", tool => {
+    expect tool.run("secrets --counts /dev/stdout", input: "{log}\n")
+      == CommandResult { stdout: "{masked}\nA 7\n" }
+  })
+}
+
 test "a secret is masked as JSON spells it" with scenarios {
   with_secrets("A=café-42x\nB=key🔑\"9z\nC:base64=bsOpCHgMeXo=\n", tool => {
     log = `["caf\u00e9-42x", "key\ud83d\udd11\"9z", `
@@ -326,6 +351,14 @@ test "a setting that has a secret in it stays hidden" with scenarios {
   })
 }
 
+test "a secret in a hidden setting is counted, and a mask that only stops one isn't"
+    with scenarios {
+  with_secrets("A=hunter2\nB=mango-77\nPIN=4821\n", tool => {
+    expect tool.colored("hun^[0mter2ango-77.\nh^[1mun^[4821mte^[0mr2.\n")
+      == "***^[0mango-7***.\n***^[1m^[0m.\nA 2\nB 0\nPIN 1\n"
+  })
+}
+
 test "settings come out with their mask, and hold up none of the text after it" with scenarios {
   with_secrets("A=hunter2\nB=mango-77\n", tool => {
     process = tool.start("secrets")
@@ -453,7 +486,7 @@ test "the counts hide a name that has a secret in it" with scenarios {
 
 test "the counts never replace the secrets, and losing them is a failure" with scenarios {
   with_secrets("A=hunter2", tool => {
-    expect tool.run("secrets --counts ./secrets")
+    expect tool.run("secrets --counts ./secrets", input: "x hunter2.\n")
       == CommandResult { exit_code: 2, stderr: "logmask: --counts would overwrite the secrets\n" }
     expect read_file("secrets") == "A=hunter2"
 
@@ -504,9 +537,16 @@ test "a mask never completes a secret" with scenarios {
   with_secrets("A=hunter2\nB=pass*", tool => { expect tool.masked("passhunter2") == "pass###" })
 }
 
+test "the third mask is used if secrets rule out the first two" with scenarios {
+  with_secrets("A=pass*\nB=#k9vQ\nC=hunter2\n", tool => {
+    expect tool.run("secrets --counts /dev/stdout", input: "passhunter2, pass*, #k9vQ, hunter")
+      == CommandResult { stdout: "pass~~~, ~~~, ~~~, hunterA 1\nB 1\nC 1\n" }
+  })
+}
+
 test "a list that leaves no safe mask is refused" with scenarios {
   with_secrets("A=a***###~~~███¤¤¤", tool => {
-    expect tool.run("secrets", input: "b")
+    expect tool.run(each("secrets", "secrets --counts /dev/stdout"), input: "b\n")
       == CommandResult { exit_code: 2, stderr: "logmask: every mask could be part of a secret\n" }
   })
 }
@@ -608,10 +648,38 @@ test "other quotes and = signs are accepted, and :base64 takes any value" with s
   })
 }
 
+test "a name can't be used twice, even by the two kinds of line" with scenarios {
+  with_secrets("A=hunter2\nB=swordfish\nA:base64=bWFuZ28tNzc=\n", tool => {
+    expect tool.run("secrets --counts /dev/stdout", input: "hunter2 mango-77\n") == CommandResult {
+      exit_code: 2,
+      stderr: "logmask: line 3 of the secrets: this name is already in use\n",
+    }
+  })
+}
+
+test "a value is masked with and without its spaces and quotes, and a binary one only whole"
+    with scenarios {
+  with_secrets("A=  two words  \nB=\"==\"\nC:base64=c2l4dGVlbi1ieXRlcy1sb25nCv8=\n", tool => {
+    log = "[  two words  ] [two words] a == b, sixteen-bytes-long.\n"
+    expect tool.run("secrets --counts /dev/stdout", input: log)
+      == CommandResult { stdout: "[***] [***] a *** b, sixteen-bytes-long.\nA 2\nB 1\nC 0\n" }
+  })
+}
+
 test "an empty list passes the log through, with a warning" with scenarios {
   with_secrets("", tool => {
     expect tool.run("secrets", input: "a\n") == CommandResult {
       stdout: "a\n",
+      stderr: "logmask: no secrets are listed, so nothing is masked\n",
+    }
+  })
+}
+
+test "a list of only comments and blank lines is empty too" with scenarios {
+  log = "\u{1b}[32mok\u{1b}[0m hunter2\r\n"
+  with_secrets("# none yet\n\n", tool => {
+    expect tool.run("secrets --counts /dev/stdout", input: log) == CommandResult {
+      stdout: log,
       stderr: "logmask: no secrets are listed, so nothing is masked\n",
     }
   })
