@@ -37,7 +37,8 @@ fn without_noise(texts: [List<u8>]) -> List<List<u8>> {
     result.has(form) == (form != [] and any text in texts { form == noise.reading(text).kept })
   }
 
-  stripped = texts.map(text => noise.strip(text))
+  // Many spellings coincide, and dropping the repeats costs less than stripping them.
+  stripped = Set.of(texts).map(text => noise.strip(text))
   Set.of(stripped.filter(form => not form.is_empty())).into_list()
 }
 
