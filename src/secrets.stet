@@ -34,7 +34,12 @@ pub fn BadLine.message(self) -> Text {
   "line {@line_number} of the secrets: {@problem.message}{advice}"
 }
 
-const name_bytes = ascii_set_where(c => c is 'a'..='z' | 'A'..='Z' | '0'..='9' | '_' | '-' | '.')
+// What one line lists.
+type Entry {
+  name: Text,
+  listed: List<u8>,  // the value with all that's around it, or after decoding
+  bare: List<u8>,    // without the space and quotes around it, which a base64 value doesn't have
+}
 
 pub fn parse(file: [u8]) -> List<Secret> fails BadLine {
   // A value that starts with a quote is read without its quotes, or else the list is refused.
@@ -47,62 +52,88 @@ pub fn parse(file: [u8]) -> List<Secret> fails BadLine {
     invariant every i in 0..index { is_unquoted_in(secrets, file.lines()[i]) }
 
     line_number = index + 1
-    if line.trim_end().has('\r') { fail BadLine { line_number, problem: :maybe_line_end } }
-    if line.has(0) { fail BadLine { line_number, problem: :maybe_nul_end } }
-    if line.trim().is_empty() or line.starts_with("#") { continue }
-    secret = parse_line(line, line_number) catch problem { fail BadLine { line_number, problem } }
-    if names.has(secret.name) { fail BadLine { line_number, problem: :repeated_name } }
-    names.add(secret.name)
-    secrets.push(secret)
+    parsed = parse_line(line, names) catch problem { fail BadLine { line_number, problem } }
+    entry = parsed else continue
+    names.add(entry.name)
+    values = entry.readings()
+    secrets.push(Secret { name: entry.name, line_number, listed_size: entry.listed.size, values })
   }
 
   secrets
 }
 
-fn parse_line(line: [u8], line_number: Int) -> Secret fails Problem {
-  claim if succeeds and quoted_value(line) is some(quoted) { has_inside(result.values, quoted) }
+// Returns none for a comment or a blank line. Every refusal is here, and a line with several
+// problems is refused for the first.
+fn parse_line(line: [u8], earlier_names: Set<Text>) -> Entry? fails Problem {
+  claim if succeeds and quoted_value(line) is some(quoted) {
+    result is some(entry) and has_inside([entry.bare], quoted)
+  }
+
+  // Even a comment could hide another entry behind one of these.
+  if line.trim_end().has('\r') { fail :maybe_line_end }
+  if line.has(0) { fail :maybe_nul_end }
+  if line.trim().is_empty() or line.starts_with("#") { return none }
 
   (label, some(written)) = line.cut('=') else fail :bad_line
+  trimmed = written.trim()
 
   // This is a bare token that ends in ==. Taken as a name, it would go unmasked, and be printed
   // too.
-  trimmed = written.trim()
   if not trimmed.is_empty() and trimmed.all(byte => byte == '=') { fail :bad_line }
 
-  encoded_name = label.strip_suffix(":base64")
-  if encoded_name is none and (line.contains(" #") or line.contains("\t#")) { fail :maybe_comment }
-
-  name = encoded_name else label
-  if name.is_empty() or name.skip(0, name_bytes) < name.size { fail :bad_name }
-
-  var values: List<List<u8>> = if encoded_name is none {
-    readings(written)
+  entry = if label.strip_suffix(":base64") is some(encoded_name) {
+    name = name_of(encoded_name) else fail :bad_name
+    decoded = codec.from_base64(trimmed) else fail :bad_base64
+    Entry { name, listed: decoded, bare: decoded }
   } else {
-    [codec.from_base64(trimmed) else fail :bad_base64]
+    if line.contains(" #") or line.contains("\t#") { fail :maybe_comment }
+    name = name_of(label) else fail :bad_name
+    if is_in_quotes(trimmed) and trimmed.has('\\') { fail :maybe_escape }
+    bare = unquoted(trimmed) else fail :unclear_quote
+    Entry { name, listed: written, bare }
   }
 
-  if values.any(value => noise.strip(value).is_empty()) { fail :empty_value }
+  if is_all_noise(entry.listed) or is_all_noise(entry.bare) { fail :empty_value }
+  if earlier_names.has(entry.name) { fail :repeated_name }
+  entry
+}
+
+const name_bytes = ascii_set_where(c => c is 'a'..='z' | 'A'..='Z' | '0'..='9' | '_' | '-' | '.')
+
+fn name_of(text: [u8]) -> Text? {
+  if text.is_empty() or text.skip(0, name_bytes) < text.size { none } else { text.utf8_lossy() }
+}
+
+fn starts_with_quote(value: [u8]) -> Bool { value.first() is some('"' | '\'') }
+
+fn is_in_quotes(value: [u8]) -> Bool {
+  starts_with_quote(value) and value.size > 1 and value.last() == value[0]
+}
+
+// The value without any quotes around it, or none if its first quote is left open or closed early.
+fn unquoted(value: [u8]) -> [u8]? {
+  if not starts_with_quote(value) { return value }
+  if not is_in_quotes(value) { return none }
+  inside = value[1..value.size - 1]
+  if inside.has(value[0]) { none } else { inside }
+}
+
+fn is_all_noise(value: [u8]) -> Bool { noise.strip(value).is_empty() }
+
+// Every way to read the value, each once. The spaces or quotes around it may or may not belong to
+// it, and a wrong guess would leak the secret.
+fn Entry.readings(self) -> List<List<u8>> {
+  claim result.has(@bare)
+
+  var values: List<List<u8>> = [@listed]
+  values.push_unique(@bare)
 
   // A build may trim a value before it prints it, as $(cat key.pem) drops the last line break.
   for value in copy values {
-    if not noise.strip(value.trim()).is_empty() { values.push_unique(value.trim()) }
+    if not is_all_noise(value.trim()) { values.push_unique(value.trim()) }
   }
 
-  Secret { name: name.utf8_lossy(), line_number, listed_size: values[0].size, values }
-}
-
-// The spaces or quotes around a value may or may not belong to it. A wrong guess would leak the
-// secret, so this returns both readings, with the written one first.
-fn readings(written: [u8]) -> List<List<u8>> fails Problem {
-  var bare = written.trim()
-  if bare.first() is some(quote) and quote is '"' | '\'' {
-    inside = bare[1..].strip_suffix([quote]) else fail :unclear_quote
-    if inside.has('\\') { fail :maybe_escape }
-    if inside.has(quote) { fail :unclear_quote }
-    bare = inside
-  }
-
-  if bare == written { [written] } else { [written, bare] }
+  values
 }
 
 // The trimmed value of a NAME=VALUE, if that starts with a quote.

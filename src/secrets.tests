@@ -85,6 +85,14 @@ test refusal {
   "A=b\n# c\u{0}"      => (2, :maybe_nul_end)
   "A=b\n\u{0}"         => (2, :maybe_nul_end)
   "A:base64=YQ==\u{0}" => (1, :maybe_nul_end)
+
+  // A line with several problems is refused for the first.
+  "a #b=c"             => (1, :maybe_comment)
+  "a #b:base64=!"      => (1, :bad_name)
+  `a b="c`             => (1, :bad_name)
+  `A="b\"c"`           => (1, :maybe_escape)
+  `A="b\c`             => (1, :unclear_quote)
+  "A=b\nA="            => (2, :empty_value)
 }
 
 const white_space: List<Text> = ["", " ", "\t", "\r", "\u{c}", " \t\r", "\r\n"]
