@@ -5,7 +5,7 @@
 // size of the patterns, whatever bytes they use.
 part proofs/automaton
 
-import ./suffixes { fits, longest_end }
+import ./spec/suffixes { fits, longest_end }
 
 pub type State = u32
 

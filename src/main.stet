@@ -5,12 +5,12 @@ import cli
 import io
 import system
 import unix { Stderr }
-import ./expected
 import ./forms { Scope }
+import ./mask_choice
 import ./masker { Masker }
-import ./masks
 import ./secrets { Secret }
-import ./suffixes
+import ./spec/expected
+import ./spec/suffixes
 
 // Standard output gets the masked log, and otherwise only the help, or counts that are sent there.
 claim never uses Stdout except [mask_log, cli.read, cli.report, write_counts]
@@ -188,7 +188,9 @@ fn run(options: Options) {
   }
 
   patterns = forms.patterns_for(listed, options.scope())
-  mask = masks.choose(patterns) else fail Failure.bad_input("every mask could be part of a secret")
+  mask =
+    mask_choice.choose(patterns) else fail Failure.bad_input("every mask could be part of a secret")
+
   masker = Masker.new(patterns, listed.size, mask)
 
   // Nothing can refuse the run from here on.

@@ -2,16 +2,16 @@
 part proofs/masker
 
 import ./automaton { Automaton, Pattern }
-import ./expected { Rules }
-import ./masking
-import ./masks
-import ./matching { could_grow, is_match }
+import ./mask_choice
 import ./noise { reading }
 import ./prefilter { Prefilter, may_start }
 import ./scanner { Match, Scanner }
 import ./spans { Span }
-import ./suffixes
 import ./tail { Tail, hides_matches }
+import ./spec/expected { Rules }
+import ./spec/masked_stream
+import ./spec/matching { could_grow, is_match }
+import ./spec/suffixes
 
 // A partial match may stretch over this much of the stream. That's room for a few color codes
 // around every byte, and for a long run of blank lines besides.
@@ -49,7 +49,7 @@ type Search {
 
 pub fn Masker.new(take patterns: List<Pattern>, owner_count: Size, mask: [u8]) -> Masker {
   require patterns.all(pattern => pattern.owner < owner_count)
-  proved require masks.is_safe(mask, patterns) and masks.is_never_noise(mask)
+  proved require mask_choice.is_safe(mask, patterns) and mask_choice.is_never_noise(mask)
   claim result.rules().patterns == old patterns
   claim result.tail.writer.mask == mask
     and result.tail.stream == []

@@ -7,10 +7,10 @@
 part proofs/scanner
 
 import ./automaton { Automaton, Pattern, State, root }
-import ./matching { could_grow, is_match }
 import ./noise { Phase, reading }
 import ./positions { Positions }
-import ./suffixes { Fit, fits, is_suffix, longest_end }
+import ./spec/matching { could_grow, is_match }
+import ./spec/suffixes { Fit, fits, is_suffix, longest_end }
 
 // One reading of the stream. The first track steps over every color code. Each of the others began
 // inside one, and lasts only while a partial match reaches back there.

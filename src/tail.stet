@@ -1,15 +1,15 @@
 // The end of the stream that hasn't been written yet, and the matches that are known in it.
 part proofs/tail
 
-import ./adding
 import ./automaton { Automaton, Pattern }
 import ./colors
-import ./masking { is_hidden, is_joined, mask_start, masked }
-import ./masks
-import ./matching { is_match }
+import ./mask_choice
 import ./spans { Span, Spans }
-import ./suffixes { is_suffix }
 import ./writer { Writer }
+import ./spec/adding
+import ./spec/masked_stream { is_hidden, is_joined, mask_start, masked }
+import ./spec/matching { is_match }
+import ./spec/suffixes { is_suffix }
 
 // A match that's waiting to be counted. Until its mask is written, a later match may still merge
 // that mask with others.
@@ -51,7 +51,7 @@ pub type Tail {
     or @spans.list.size > 0 and @spans.list[0].start <= @decided and @start <= @spans.list[0].end
 
 pub fn Tail.new(mask: [u8], owner_count: Size, patterns: ProofOnly<List<Pattern>>) -> Tail {
-  proved require masks.is_safe(mask, patterns) and masks.is_never_noise(mask)
+  proved require mask_choice.is_safe(mask, patterns) and mask_choice.is_never_noise(mask)
   claim result.writer.mask == mask
     and result.stream == []
     and result.hidden == []

@@ -3,13 +3,13 @@
 // A setting that's put back has new neighbors, and could spell a pattern with them, as ESC [ 0 m
 // and "ango" spell "mango". So the output is scanned from each setting, until no match is under
 // way.
-import ./adding { ends_in_match, has_no_match, is_settled }
 import ./automaton { Automaton, Pattern }
 import ./colors
-import ./masks
-import ./matching
+import ./mask_choice
 import ./scanner { Match, Scanner }
-import ./suffixes { is_suffix }
+import ./spec/adding { ends_in_match, has_no_match, is_settled }
+import ./spec/matching
+import ./spec/suffixes { is_suffix }
 
 pub type Writer {
   pub readonly mask: List<u8>,
@@ -24,7 +24,7 @@ pub type Writer {
   recent: ProofOnly<List<u8>> = proof_only([]),
 }
   claim @written == @settled + @recent and is_settled(@patterns, @settled)
-  claim masks.is_safe(@mask, @patterns) and masks.is_never_noise(@mask)
+  claim mask_choice.is_safe(@mask, @patterns) and mask_choice.is_never_noise(@mask)
 
 pub spec fn Writer.follows(self, patterns: Automaton) -> Bool {
   patterns.is_built()
@@ -53,7 +53,7 @@ pub spec fn Writer.has_added(self, was_written: [u8], was_out: [u8], out: [u8]) 
 }
 
 pub fn Writer.new(mask: [u8], patterns: ProofOnly<List<Pattern>>) -> Writer {
-  proved require masks.is_safe(mask, patterns) and masks.is_never_noise(mask)
+  proved require mask_choice.is_safe(mask, patterns) and mask_choice.is_never_noise(mask)
   claim result.mask == mask and result.patterns == patterns and result.written == []
 
   Writer { mask, patterns }

@@ -23,14 +23,16 @@ spec fn hides_exactly(rules: Rules, text: [u8], hidden: [Span]) -> Bool {
 
 proof fn log_is_expected(rules: Rules, text: [u8], hidden: [Span], size: Int) {
   require hides_exactly(rules, text, hidden)
-  claim masking.masked(text, hidden, rules.patterns, rules.mask, size) == rules.log(text, size)
-  claim size > text.size or masking.mask_start(hidden, size - 1) == rules.mask_start(text, size - 1)
+  claim masked_stream.masked(text, hidden, rules.patterns, rules.mask, size)
+    == rules.log(text, size)
+  claim size > text.size
+    or masked_stream.mask_start(hidden, size - 1) == rules.mask_start(text, size - 1)
   decreases size
 
   if 0 < size <= text.size {
     log_is_expected(rules, text, hidden, size - 1)
-    prove masking.is_hidden(hidden, size - 1) == rules.hides(text, size - 1, size - 1)
-    prove masking.is_joined(hidden, size - 1) == rules.hides(text, size - 2, size - 1)
+    prove masked_stream.is_hidden(hidden, size - 1) == rules.hides(text, size - 1, size - 1)
+    prove masked_stream.is_joined(hidden, size - 1) == rules.hides(text, size - 2, size - 1)
   }
 }
 

@@ -16,7 +16,7 @@ proof fn stays_written(
 
   claim has_written(writer, longer, more, size)
 
-  masking.stays_masked(stream, hidden, longer, more, writer.patterns, writer.mask, size)
+  masked_stream.stays_masked(stream, hidden, longer, more, writer.patterns, writer.mask, size)
 }
 
 // Text that isn't hidden has no match of its own, so the writer needn't scan most of it.
@@ -32,7 +32,7 @@ proof fn writes_text(writer: Writer, stream: [u8], hidden: [Span], from: Int, to
     == adding.with_text(writer.patterns, writer.mask, writer.written, stream[from..to])
 
   // The masked stream adds those bytes one at a time, as the writer claims to.
-  masking.plain_run(stream, hidden, writer.patterns, writer.mask, from, to)
+  masked_stream.plain_run(stream, hidden, writer.patterns, writer.mask, from, to)
 }
 
 // The mask over this stretch has either just been written, or was before and may have grown.
@@ -56,6 +56,6 @@ proof fn writes_covered(writer: Writer, stream: [u8], hidden: [Span], from: Int,
 
   if not is_new {
     // The mask was already written, so these bytes add only their settings.
-    masking.joined_run(stream, hidden, writer.patterns, writer.mask, from, to)
+    masked_stream.joined_run(stream, hidden, writer.patterns, writer.mask, from, to)
   }
 }

@@ -79,7 +79,7 @@ pub proof fn adds_safely(patterns: [Pattern], before: [u8], added: [u8]) {
 pub proof fn adds_mask(patterns: [Pattern], mask: [u8], before: [u8]) {
   spec text = before + mask
 
-  require masks.is_safe(mask, patterns), masks.is_never_noise(mask)
+  require mask_choice.is_safe(mask, patterns), mask_choice.is_never_noise(mask)
 
   claim is_settled(patterns, text)
   claim if has_no_match(patterns, before) { has_no_match(patterns, text) }
@@ -97,8 +97,8 @@ pub proof fn adds_mask(patterns: [Pattern], mask: [u8], before: [u8]) {
 }
 
 proof fn ends_in_mask(patterns: [Pattern], mask: [u8], lead: [u8], from: Int, to: Int) {
-  require masks.is_safe(mask, patterns),
-    masks.is_never_noise(mask),
+  require mask_choice.is_safe(mask, patterns),
+    mask_choice.is_never_noise(mask),
     0 <= from < to <= mask.size,
     from == 0 or lead.size == 0
   claim not is_match(patterns, lead + mask[from..to])
@@ -110,12 +110,12 @@ proof fn ends_in_mask(patterns: [Pattern], mask: [u8], lead: [u8], from: Int, to
     if kept.is_prefix_of(pattern.bytes) { to < mask.size and kept.size < pattern.bytes.size }
   } by {
     shift = reading(lead).kept.size - from
-    masks.never_agrees(mask, patterns, pattern, shift)
+    mask_choice.never_agrees(mask, patterns, pattern, shift)
   }
 }
 
 proof fn mask_is_kept(mask: [u8], lead: [u8], from: Int, to: Int) {
-  require masks.is_never_noise(mask), 0 <= from <= to <= mask.size
+  require mask_choice.is_never_noise(mask), 0 <= from <= to <= mask.size
   claim reading(lead + mask[from..to]).kept == reading(lead).kept + mask[from..to]
   claim from == to or reading(lead + mask[from..to]).code_size == 0
   decreases to

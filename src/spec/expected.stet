@@ -3,14 +3,14 @@
 // It depends on the whole input alone, and knows nothing of reads, automata or spans.
 part proofs/expected
 
+import ../automaton { Pattern }
+import ../colors
+import ../forms
+import ../mask_choice
+import ../noise { Phase, reading }
+import ../secrets { Secret }
 import ./adding { ends_in_match, has_no_match, is_settled, with_byte, with_setting }
-import ./automaton { Pattern }
-import ./colors
-import ./forms
-import ./masks
 import ./matching { could_grow, is_match }
-import ./noise { Phase, reading }
-import ./secrets { Secret }
 import ./suffixes { fits }
 
 pub spec data Rules { patterns: List<Pattern>, mask: List<u8>, max_tail: Int }
@@ -43,6 +43,8 @@ pub spec fn Rules.setting_at(self, input: [u8], at: Int) -> [u8] {
 // What the first `size` bytes of the input become. A byte that isn't hidden is added as text. One
 // that's hidden becomes a mask, unless it shares one with the byte before it, and then it adds any
 // setting that it ends.
+//
+// `masked` in masked_stream.stet has the same shape, and that file says why there are two.
 pub spec fn Rules.log(self, input: [u8], size: Int) -> [u8] {
   if size <= 0 or size > input.size { return [] }
 
@@ -82,7 +84,7 @@ pub spec fn Rules.is_prompt(self, input: [u8], written: [u8]) -> Bool {
 }
 
 pub spec fn Rules.has_safe_mask(self) -> Bool {
-  masks.is_safe(@mask, @patterns) and masks.is_never_noise(@mask)
+  mask_choice.is_safe(@mask, @patterns) and mask_choice.is_never_noise(@mask)
 }
 
 // Whether no part of the text is a pattern, even with its noise taken out.

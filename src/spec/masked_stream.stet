@@ -1,10 +1,16 @@
 // What it means to mask some stretches of a stream. Only claims use this.
 //
 // It goes byte by byte, and takes the stretches as they were found, in any order and unmerged.
+//
+// `masked` looks like `Rules.log` in expected.stet, but they answer different questions, so keep
+// both. `Rules.log` is the promise to the user, and works out from the input what has to be hidden.
+// `masked` takes the stretches on trust, so the tail can be proved to write them rightly without
+// knowing how they were found. `log_is_expected`, in src/proofs/masker.stet, shows that the two
+// agree on the stretches that the masker finds.
+import ../automaton { Pattern }
+import ../colors { last_setting }
+import ../spans { Span }
 import ./adding { with_byte, with_setting, with_settings, with_text }
-import ./automaton { Pattern }
-import ./colors { last_setting }
-import ./spans { Span }
 
 pub spec fn is_hidden(hidden: [Span], at: Int) -> Bool {
   any span in hidden { span.start <= at < span.end }

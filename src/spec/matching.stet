@@ -1,6 +1,6 @@
 // What a match is. Only claims use this.
-import ./automaton { Pattern }
-import ./noise { reading }
+import ../automaton { Pattern }
+import ../noise { reading }
 import ./suffixes { fits }
 
 // A stretch of the stream is a match if it's a pattern, with noise inside it but none around it.

@@ -2,11 +2,11 @@
 // there. Only claims use this.
 part proofs/adding
 
-import ./automaton { Pattern }
-import ./colors { last_setting }
-import ./masks
+import ../automaton { Pattern }
+import ../colors { last_setting }
+import ../mask_choice
+import ../noise { reading }
 import ./matching { could_grow, is_match }
-import ./noise { reading }
 
 pub spec fn has_no_match(patterns: [Pattern], text: [u8]) -> Bool {
   every end in 0..=text.size {

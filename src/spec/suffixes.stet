@@ -1,5 +1,5 @@
 // How the end of a text compares with the patterns. Only claims use this.
-import ./automaton { Pattern }
+import ../automaton { Pattern }
 
 // A word may be the start of a pattern, the start of a longer one, or a whole one.
 pub type Fit = begun | open | whole
