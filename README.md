@@ -163,4 +163,4 @@ Where the proofs stop:
 
 Tests also compare the output with the slow model's after every read, and run the built program on live pipes, with 10,000 secrets, with one of 8,192 bytes and one of 100 KB, with a key of 2,000 lines, with its streams redirected to files, under floods of noise, and with SIGINT, SIGTERM and SIGHUP.
 
-The six numbered rules are claims on `mask_log` and `run` in src/main.stet, where a form is whatever `forms.of` returns. The size of the bound is a claim on `Masker.new`, the rule on quotes is one on `secrets.parse`, and the comparison with `--basic` is `hides_basic_match`. The two on color settings are `is_simple_if_clean` and `is_simple_without_settings`. To check what they say, read src/spec/expected.stet, src/spec/matching.stet, src/spec/adding.stet, `last_setting` in src/colors.stet and `reading` in src/noise.stet. The files in src/proofs/ have the reasons, and src/proofs/noise.stet also has the claims on stepping over codes and line breaks.
+The six numbered rules are claims on `mask_log` and `run` in src/main.stet, where a form is whatever `forms.of` returns. The size of the bound is a claim on `Masker.new`, the rule on quotes is one on `secrets.parse`, and the comparison with `--basic` is `hides_basic_match`. The two on color settings are `is_simple_if_clean` and `is_simple_without_settings`. To check what they say, read src/spec/expected.stet, src/spec/matching.stet, src/spec/adding.stet, `last_setting` in src/colors.stet and `reading` in src/noise.stet. The claims on stepping over codes and line breaks are `is_stepped_over` and `noise_byte_changes_nothing`, in src/noise.stet. The files in src/proofs/ and src/spec/proofs/ have the reasons.

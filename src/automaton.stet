@@ -259,8 +259,3 @@ pub fn Automaton.occurs_in(self, text: [u8]) -> Bool {
 
   false
 }
-
-pub proof fn root_is_empty(automaton: Automaton) {
-  require automaton.is_built()
-  claim automaton.prefix(root) == []
-}

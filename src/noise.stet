@@ -69,6 +69,42 @@ pub spec fn Reading.then(self, byte: u8) -> Reading {
 // The part that stays even if the unfinished code is finished.
 pub spec fn Reading.firm(self) -> [u8] { @kept[..(@kept.size - @code_size).clamp(0, @kept.size)] }
 
+// A color code as README.md describes it, without the table of phases.
+spec fn is_code(text: [u8]) -> Bool {
+  text == [0x1b, '(', 'B']
+    or text.size >= 3
+      and text[0] == 0x1b
+      and text[1] == '['
+      and (every i in 2..text.size - 1 { '0' <= text[i] <= '?' })
+      and text[text.size - 1] is 'A'..='Z' | 'a'..='z'
+}
+
+// Wherever a color code is put, it's stepped over. README.md promises this and the next.
+pub proof fn is_stepped_over(before: [u8], noise: [u8], after: [u8]) {
+  require is_code(noise)
+  claim reading(before + noise + after).kept == reading(before).kept + reading(after).kept
+
+  code_is_dropped(before, noise)
+  reads_apart(before + noise, after)
+}
+
+// A text reads the same wherever it's wrapped, even inside a color code. So it does with an SI.
+pub proof fn noise_byte_changes_nothing(before: [u8], byte: u8, after: [u8]) {
+  require byte is '\n' | '\r' | 0x0f
+
+  spec wrapped = reading(before + [byte] + after)
+  spec whole = reading(before + after)
+  claim wrapped.kept == whole.kept
+  claim wrapped.phase == whole.phase and wrapped.code_size == whole.code_size
+
+  decreases after.size
+
+  if after.last() is some(last) {
+    rest = after[..after.size - 1]
+    noise_byte_changes_nothing(before, byte, rest)
+  }
+}
+
 // Returns the text without its noise.
 pub fn strip(text: [u8]) -> List<u8> {
   claim result == reading(text).kept

@@ -5,37 +5,11 @@ pub proof fn reads_on(text: [u8], byte: u8) {
   claim reading(text + [byte]) == reading(text).then(byte)
 }
 
-// A text reads the same wherever it's wrapped, even inside a color code. So it does with an SI.
-pub proof fn noise_byte_changes_nothing(before: [u8], byte: u8, after: [u8]) {
-  require byte is '\n' | '\r' | 0x0f
-
-  spec wrapped = reading(before + [byte] + after)
-  spec whole = reading(before + after)
-  claim wrapped.kept == whole.kept
-  claim wrapped.phase == whole.phase and wrapped.code_size == whole.code_size
-
-  decreases after.size
-
-  if after.last() is some(last) {
-    rest = after[..after.size - 1]
-    noise_byte_changes_nothing(before, byte, rest)
-  }
-}
-
-// A color code as README.md describes it, without the table of phases.
-spec fn is_code(text: [u8]) -> Bool {
-  text == [0x1b, '(', 'B']
-    or text.size >= 3
-      and text[0] == 0x1b
-      and text[1] == '['
-      and (every i in 2..text.size - 1 { '0' <= text[i] <= '?' })
-      and text[text.size - 1] is 'A'..='Z' | 'a'..='z'
-}
-
-// Wherever a color code is put, it's stepped over.
-pub proof fn is_stepped_over(before: [u8], noise: [u8], after: [u8]) {
+// A whole code leaves the text before it as it was, and leaves no code open.
+proof fn code_is_dropped(before: [u8], noise: [u8]) {
   require is_code(noise)
-  claim reading(before + noise + after).kept == reading(before).kept + reading(after).kept
+  claim reading(before + noise).kept == reading(before).kept
+  claim reading(before + noise).phase is :outside
 
   prove every size in 1..noise.size {
     reading(before + noise[..size]).firm() == reading(before).kept
@@ -48,7 +22,6 @@ pub proof fn is_stepped_over(before: [u8], noise: [u8], after: [u8]) {
 
   reads_on(before + noise[..noise.size - 1], noise[noise.size - 1])
   prove before + noise[..noise.size - 1] + [noise[noise.size - 1]] == before + noise
-  reads_apart(before + noise, after)
 }
 
 // Outside a code, what follows is read as it would be alone.
