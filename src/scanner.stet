@@ -26,11 +26,11 @@ type Track {
 }
 
 // The first track, for a stream that's scanned from this position.
-fn Track.first(patterns: Automaton, position: Int, visible: Int) -> Track {
+fn Track.first(automaton: Automaton, position: Int, visible: Int) -> Track {
   Track {
     state: root,
     visible_at_origin: visible,
-    head_positions: Positions.new(patterns.longest),
+    head_positions: Positions.new(automaton.longest),
     origin: proof_only(position),
   }
 }
@@ -57,72 +57,72 @@ pub type Scanner {
 }
 
 // Whether it's up to date with its text, as it is between any two calls from outside.
-pub spec fn Scanner.follows(self, patterns: Automaton) -> Bool {
+pub spec fn Scanner.follows(self, automaton: Automaton) -> Bool {
   opaque
-  patterns.is_built()
-    and @has_positions(patterns)
-    and @has_phase(patterns)
-    and @has_tracks(patterns)
+  automaton.is_built()
+    and @has_positions(automaton)
+    and @has_phase(automaton)
+    and @has_tracks(automaton)
 }
 
 // The text from this position on.
 pub spec fn Scanner.since(self, start: Int) -> [u8] { @text[start.clamp(0, @text.size)..] }
 
-pub fn Scanner.new(patterns: Automaton) -> Scanner {
-  proved require patterns.is_built()
-  claim result.follows(patterns)
+pub fn Scanner.new(automaton: Automaton) -> Scanner {
+  proved require automaton.is_built()
+  claim result.follows(automaton)
     and result.text == []
     and result.resumed_at == 0
     and result.position == 0
 
   Scanner {
-    tracks: [Track.first(patterns, 0, 0)],
-    code_positions: Positions.new(patterns.longest),
-    visible_positions: Positions.new(patterns.longest),
+    tracks: [Track.first(automaton, 0, 0)],
+    code_positions: Positions.new(automaton.longest),
+    visible_positions: Positions.new(automaton.longest),
   }
 }
 
 // Takes the next byte, and adds each match that it ends to `found`.
-pub fn Scanner.step(edit self, patterns: Automaton, byte: u8, edit found: List<Match>) {
-  proved require @follows(patterns)
-  claim @follows(patterns)
+pub fn Scanner.step(edit self, automaton: Automaton, byte: u8, edit found: List<Match>) {
+  proved require @follows(automaton)
+  claim @follows(automaton)
   claim @text == old @text + [byte]
     and @position == old @position + 1
     and @resumed_at == old @resumed_at
-  claim @has_added_matches(patterns, old found, found)
-  claim @has_found_all(patterns, found)
+  claim @has_added_matches(automaton, old found, found)
+  claim @has_found_all(automaton, found)
 
-  if noise.phase_after(@phase, byte) is :closed { return @close_code(patterns, byte, edit found) }
-  @advance(patterns, byte)
+  if noise.phase_after(@phase, byte) is :closed { return @close_code(automaton, byte, edit found) }
+  @advance(automaton, byte)
   if noise.is_noise_byte(byte) { return }
 
   for i, track in @tracks {
-    invariant every j in 0..i { @has_reported(patterns, @tracks[j], found) }
+    invariant every j in 0..i { @has_reported(automaton, @tracks[j], found) }
 
-    @add_matches(patterns, track, edit found)
+    @add_matches(automaton, track, edit found)
   }
 
-  prove @has_found_all(patterns, found)
-  if @tracks.size > 1 and @code_size == 0 { @drop_spent_tracks(patterns) }
+  prove @has_found_all(automaton, found)
+  if @tracks.size > 1 and @code_size == 0 { @drop_spent_tracks(automaton) }
 }
 
 // Whether the list has only grown, and only by real matches that end here.
 pub spec fn Scanner.has_added_matches(
   self,
-  patterns: Automaton,
+  automaton: Automaton,
   was: [Match],
   found: [Match],
 ) -> Bool {
   was.is_prefix_of(found) and every i in was.size..found.size {
     @resumed_at <= found[i].start < @position
-      and is_match(patterns.patterns, @since(found[i].start))
+      and is_match(automaton.patterns, @since(found[i].start))
   }
 }
 
 // Whether each match that ends here is in the list, or lies within one that is.
-pub spec fn Scanner.has_found_all(self, patterns: Automaton, found: [Match]) -> Bool {
+pub spec fn Scanner.has_found_all(self, automaton: Automaton, found: [Match]) -> Bool {
   every start in @resumed_at..@position {
-    not is_match(patterns.patterns, @since(start)) or has_match_by(found, start)
+    not is_match(automaton.patterns, @since(start)) or has_match_by(found, start)
   }
 }
 
@@ -132,10 +132,10 @@ pub spec fn has_match_by(found: [Match], start: Int) -> Bool {
 }
 
 // Takes a byte that doesn't finish a color code.
-fn Scanner.advance(edit self, patterns: Automaton, byte: u8) {
-  proved require @follows(patterns) and noise.phase_after(@phase, byte) is not :closed
-  claim @is_next(old self, byte) and @has_positions(patterns) and @has_phase(patterns)
-  claim @has_tracks_before(patterns, @position) and @is_caught(@position)
+fn Scanner.advance(edit self, automaton: Automaton, byte: u8) {
+  proved require @follows(automaton) and noise.phase_after(@phase, byte) is not :closed
+  claim @is_next(old self, byte) and @has_positions(automaton) and @has_phase(automaton)
+  claim @has_tracks_before(automaton, @position) and @is_caught(@position)
   claim noise.is_noise_byte(byte) == reading(@since(@position - 1)).ends_with_noise
     and @all_end_alike()
 
@@ -151,22 +151,22 @@ fn Scanner.advance(edit self, patterns: Automaton, byte: u8) {
       @visible += 1
     } else {
       @code_positions.push(@position - 1)
-      @within_code = if @phase is :opened { root } else { patterns.next(@within_code, byte) }
+      @within_code = if @phase is :opened { root } else { automaton.next(@within_code, byte) }
       @code_size += 1
     }
 
     for i in 0..@tracks.size {
       invariant every j in 0..i {
-        has_moved(patterns, (old @tracks)[j], @tracks[j], @phase, byte)
+        has_moved(automaton, (old @tracks)[j], @tracks[j], @phase, byte)
       }
 
       edit track = @tracks[i]
       if @phase is :opened { track.before_code = track.state }
-      track.state = patterns.next(track.state, byte)
+      track.state = automaton.next(track.state, byte)
     }
   }
 
-  proof advances(patterns, old self, self, byte)
+  proof advances(automaton, old self, self, byte)
 }
 
 // What looked like the start of a code has turned out to be ordinary text.
@@ -185,16 +185,16 @@ inline fn Scanner.forget_code(edit self) {
 
 // Skips some text, given that no match that's yet to end starts before its end. That may be inside
 // a color code, since a match doesn't depend on the text before it.
-pub fn Scanner.skip(edit self, patterns: Automaton, skipped: [u8]) {
-  proved require @follows(patterns)
-  claim @follows(patterns) and @text == old @text + skipped
+pub fn Scanner.skip(edit self, automaton: Automaton, skipped: [u8]) {
+  proved require @follows(automaton)
+  claim @follows(automaton) and @text == old @text + skipped
   claim @position == old @position + skipped.size and @resumed_at == @position
 
   @position += skipped.size
   @phase = :outside
   @forget_code()
   @tracks.truncate(1)
-  @tracks[0] = Track.first(patterns, @position, @visible)
+  @tracks[0] = Track.first(automaton, @position, @visible)
 
   @text = proof_only(@text + skipped)
   @resumed_at = proof_only(@position)
@@ -203,63 +203,63 @@ pub fn Scanner.skip(edit self, patterns: Automaton, skipped: [u8]) {
 }
 
 // The earliest position at which a match that's yet to end could start.
-pub inline fn Scanner.undecided_from(self, patterns: Automaton) -> Int {
-  proved require @follows(patterns)
-  claim @resumed_at <= result <= @position and could_grow(patterns.patterns, @since(result))
-  claim every start in @resumed_at..result { not could_grow(patterns.patterns, @since(start)) }
+pub inline fn Scanner.undecided_from(self, automaton: Automaton) -> Int {
+  proved require @follows(automaton)
+  claim @resumed_at <= result <= @position and could_grow(automaton.patterns, @since(result))
+  claim every start in @resumed_at..result { not could_grow(automaton.patterns, @since(start)) }
 
   var earliest = @position
   for track in @tracks {
-    proof open_part_could_grow(patterns, self, track)
-    earliest = min(earliest, @start_of(track, @open_depth(patterns, track)))
+    proof open_part_could_grow(automaton, self, track)
+    earliest = min(earliest, @start_of(track, @open_depth(automaton, track)))
   }
 
-  proof none_grows_earlier(patterns, self, earliest)
+  proof none_grows_earlier(automaton, self, earliest)
   earliest
 }
 
 // How many of the latest bytes that the track has read could still grow into a match.
-inline fn Scanner.open_depth(self, patterns: Automaton, track: Track) -> Int {
-  proved require patterns.is_built() and @has_positions(patterns) and @is_track(patterns, track)
-  claim result == @open_size(patterns, track) and @reaches(track, result)
+inline fn Scanner.open_depth(self, automaton: Automaton, track: Track) -> Int {
+  proved require automaton.is_built() and @has_positions(automaton) and @is_track(automaton, track)
+  claim result == @open_size(automaton, track) and @reaches(track, result)
 
   spec word = @word(track)
-  proof state_knows(patterns, track.state, word, :open, [])
-  var depth = patterns.open_depth(track.state)
+  proof state_knows(automaton, track.state, word, :open, [])
+  var depth = automaton.open_depth(track.state)
   if @code_size > 0 {
-    proof state_knows(patterns, track.before_code, word[..word.size - @code_size], :open, [])
-    before_code = patterns.open_depth(track.before_code)
+    proof state_knows(automaton, track.before_code, word[..word.size - @code_size], :open, [])
+    before_code = automaton.open_depth(track.before_code)
     if before_code > 0 { depth = max(depth, before_code + @code_size) }
   }
 
   depth
 }
 
-fn Scanner.add_matches(self, patterns: Automaton, track: Track, edit found: List<Match>) {
-  proved require patterns.is_built() and @has_positions(patterns)
-  proved require @is_track(patterns, track) and @ends_visibly(track)
-  claim @has_added_matches(patterns, old found, found) and @has_reported(patterns, track, found)
+fn Scanner.add_matches(self, automaton: Automaton, track: Track, edit found: List<Match>) {
+  proved require automaton.is_built() and @has_positions(automaton)
+  proved require @is_track(automaton, track) and @ends_visibly(track)
+  claim @has_added_matches(automaton, old found, found) and @has_reported(automaton, track, found)
 
   spec word = @word(track)
-  spec longest = longest_end(patterns.patterns, :whole, word)
-  proof state_knows(patterns, track.state, word, :whole, [])
-  var matched = patterns.longest_match(track.state)
+  spec longest = longest_end(automaton.patterns, :whole, word)
+  proof state_knows(automaton, track.state, word, :whole, [])
+  var matched = automaton.longest_match(track.state)
   while matched != root {
-    invariant (matched == root) == (patterns.prefix(matched).size == 0)
-      and is_suffix(patterns.prefix(matched), word)
-    invariant matched == root or fits(patterns.patterns, :whole, patterns.prefix(matched))
-    invariant patterns.prefix(matched) == longest
+    invariant (matched == root) == (automaton.prefix(matched).size == 0)
+      and is_suffix(automaton.prefix(matched), word)
+    invariant matched == root or fits(automaton.patterns, :whole, automaton.prefix(matched))
+    invariant automaton.prefix(matched) == longest
       or has_match_by(found, @start(track, longest.size))
 
-    size = patterns.size_of(matched)
+    size = automaton.size_of(matched)
     start = @start_of(track, size)
     spec earlier = found
-    for owner in patterns.owners_of(matched) { found.push(Match { start, owner }) }
+    for owner in automaton.owners_of(matched) { found.push(Match { start, owner }) }
     prove found[earlier.size].start == start
-    matched = patterns.shorter_match(matched)
+    matched = automaton.shorter_match(matched)
   }
 
-  proof longest_is_enough(patterns, self, track, found)
+  proof longest_is_enough(automaton, self, track, found)
 }
 
 // Where the latest `count` bytes that the track has read begin in the stream.
@@ -279,17 +279,17 @@ fn Scanner.start_of(self, track: Track, count: Int) -> Int {
   }
 }
 
-fn Scanner.close_code(edit self, patterns: Automaton, last_byte: u8, edit found: List<Match>) {
-  proved require @follows(patterns) and noise.phase_after(@phase, last_byte) is :closed
-  claim @follows(patterns) and @is_next(old self, last_byte)
-  claim @has_added_matches(patterns, old found, found)
-  claim @has_found_all(patterns, found)
+fn Scanner.close_code(edit self, automaton: Automaton, last_byte: u8, edit found: List<Match>) {
+  proved require @follows(automaton) and noise.phase_after(@phase, last_byte) is :closed
+  claim @follows(automaton) and @is_next(old self, last_byte)
+  claim @has_added_matches(automaton, old found, found)
+  claim @has_found_all(automaton, found)
 
   spec first = @code_start() + 1
   @code_positions.push(@position)
   @position += 1
   begun_inside = Track {
-    state: patterns.next(@within_code, last_byte),
+    state: automaton.next(@within_code, last_byte),
     visible_at_origin: @visible,
     head_positions: @code_positions,
     origin: proof_only(@position),
@@ -302,52 +302,52 @@ fn Scanner.close_code(edit self, patterns: Automaton, last_byte: u8, edit found:
   @text = proof_only(@text + [last_byte])
   @seen = proof_only(@seen[..@visible])
   @positions = proof_only(@positions[..@visible])
-  proof closes(patterns, old self, self, last_byte)
+  proof closes(automaton, old self, self, last_byte)
 
-  proof begins_inside(patterns, old self, self, last_byte, begun_inside)
-  @add_matches(patterns, begun_inside, edit found)
-  @keep_if_needed(patterns, begun_inside, proof_only(first))
+  proof begins_inside(automaton, old self, self, last_byte, begun_inside)
+  @add_matches(automaton, begun_inside, edit found)
+  @keep_if_needed(automaton, begun_inside, proof_only(first))
 }
 
 fn Scanner.keep_if_needed(
   edit self,
-  patterns: Automaton,
+  automaton: Automaton,
   take track: Track,
   first: ProofOnly<Int>,
 ) {
-  proved require patterns.is_built()
-    and @has_positions(patterns)
-    and @has_phase(patterns)
+  proved require automaton.is_built()
+    and @has_positions(automaton)
+    and @has_phase(automaton)
     and @code_size == 0
-  proved require @has_tracks_before(patterns, first)
+  proved require @has_tracks_before(automaton, first)
     and @is_caught(@position)
     and @resumed_at <= first
     and @has_read_nothing_from(first)
-  proved require @is_track(patterns, track) and track.visible_at_origin == @visible
-  proved require @catches_all_from(patterns, track, first)
-  claim @follows(patterns)
+  proved require @is_track(automaton, track) and track.visible_at_origin == @visible
+  proved require @catches_all_from(automaton, track, first)
+  claim @follows(automaton)
 
-  proof is_kept_somewhere(patterns, self, track, first)
+  proof is_kept_somewhere(automaton, self, track, first)
 
   // An older track in the same state finds the same matches, and they start no later.
-  if patterns.open_depth(track.state) > 0 and @tracks.all(older => older.state != track.state) {
+  if automaton.open_depth(track.state) > 0 and @tracks.all(older => older.state != track.state) {
     @tracks.push(track)
   }
 }
 
 // The first track sees every partial match that lies wholly after another's origin.
-fn Scanner.drop_spent_tracks(edit self, patterns: Automaton) {
-  proved require @follows(patterns) and @code_size == 0
-  claim @follows(patterns)
+fn Scanner.drop_spent_tracks(edit self, automaton: Automaton) {
+  proved require @follows(automaton) and @code_size == 0
+  claim @follows(automaton)
 
   for i in reverse 1..@tracks.size {
-    invariant @follows(patterns)
+    invariant @follows(automaton)
 
     track = @tracks[i]
-    if @open_depth(patterns, track) <= @visible - track.visible_at_origin {
+    if @open_depth(automaton, track) <= @visible - track.visible_at_origin {
       spec was = self
       @tracks.swap_remove(i)
-      proof drops_spent(patterns, was, self, i)
+      proof drops_spent(automaton, was, self, i)
     }
   }
 }

@@ -4,15 +4,15 @@ data Scan { matches: List<(Int, Int)> = [], undecided_from: Int }
 
 // In both the pattern and the text, ^ stands for ESC.
 fn scan(pattern: Str, text: Str) -> Scan {
-  patterns = Automaton.new([Pattern { bytes: pattern.bytes.replace("^", "\u{1b}"), owner: 0 }])
-  var scanner = Scanner.new(patterns), matches = List<(Int, Int)>()
+  automaton = Automaton.new([Pattern { bytes: pattern.bytes.replace("^", "\u{1b}"), owner: 0 }])
+  var scanner = Scanner.new(automaton), matches = List<(Int, Int)>()
   for at, byte in text.bytes.replace("^", "\u{1b}") {
     var found = List<Match>()
-    scanner.step(patterns, byte, edit found)
+    scanner.step(automaton, byte, edit found)
     for each in found { matches.push_unique((each.start, at + 1)) }
   }
 
-  Scan { matches, undecided_from: scanner.undecided_from(patterns) }
+  Scan { matches, undecided_from: scanner.undecided_from(automaton) }
 }
 
 test "a match steps over noise, and leaves out the noise around it" {

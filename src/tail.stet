@@ -99,11 +99,11 @@ pub fn Tail.hide_uncounted(edit self, span: Span) -> Span {
 // A mask is written as soon as its start is certain. Its span is kept while it can still grow, and
 // the bytes that it grows over are dropped, but for their color settings. Those are written at
 // once, since one mask may cover any number of them.
-pub fn Tail.release(edit self, patterns: Automaton, undecided_from: Int, edit out: List<u8>) {
+pub fn Tail.release(edit self, automaton: Automaton, undecided_from: Int, edit out: List<u8>) {
   proved require @decided <= undecided_from <= @stream.size
-  proved require @writer.follows(patterns) and hides_matches(@writer.patterns, @stream, @hidden)
+  proved require @writer.follows(automaton) and hides_matches(@writer.patterns, @stream, @hidden)
   claim @decided == undecided_from
-  claim @writer.follows(patterns) and @writer.mask == old @writer.mask
+  claim @writer.follows(automaton) and @writer.mask == old @writer.mask
   claim @writer.has_added(old @writer.written, old out, out)
   claim every end: Int {
     if (old self).would_release(undecided_from, end) { end <= @start }
@@ -119,28 +119,28 @@ pub fn Tail.release(edit self, patterns: Automaton, undecided_from: Int, edit ou
     }
 
     invariant has_written(@writer, @stream, @hidden, done)
-      and @writer.follows(patterns)
+      and @writer.follows(automaton)
       and @writer.mask == old @writer.mask
     invariant @writer.has_added(old @writer.written, old out, out)
 
     if span.start > undecided_from { break }
     if span.start >= done {
       proof writes_text(@writer, @stream, @hidden, done, span.start)
-      @writer.add_text(patterns, @held[done - @start..span.start - @start], edit out)
+      @writer.add_text(automaton, @held[done - @start..span.start - @start], edit out)
       @writer.add_mask(edit out)
       done = span.start
       prove is_hidden(@hidden, span.start) and not is_joined(@hidden, span.start)
     }
 
     proof writes_covered(@writer, @stream, @hidden, done, span.end)
-    @writer.add_covered(patterns, @held[done - @start..span.end - @start], edit out)
+    @writer.add_covered(automaton, @held[done - @start..span.end - @start], edit out)
     count_hits(span, edit @hits, edit @tallies)
     done = span.end
   }
 
   if done < undecided_from {
     proof writes_text(@writer, @stream, @hidden, done, undecided_from)
-    @writer.add_text(patterns, @held[done - @start..undecided_from - @start], edit out)
+    @writer.add_text(automaton, @held[done - @start..undecided_from - @start], edit out)
     done = undecided_from
   }
 

@@ -26,18 +26,18 @@ pub type Writer {
   claim @written == @settled + @recent and is_settled(@patterns, @settled)
   claim mask_choice.is_safe(@mask, @patterns) and mask_choice.is_never_noise(@mask)
 
-pub spec fn Writer.follows(self, patterns: Automaton) -> Bool {
-  patterns.is_built()
-    and patterns.patterns == @patterns
+pub spec fn Writer.follows(self, automaton: Automaton) -> Bool {
+  automaton.is_built()
+    and automaton.patterns == @patterns
     and if @scanner is some(scanning) {
-      has_scanned_all(scanning, patterns) and scanning.text == @recent
+      has_scanned_all(scanning, automaton) and scanning.text == @recent
     } else {
       true
     }
 }
 
-spec fn has_scanned_all(scanning: Scanner, patterns: Automaton) -> Bool {
-  scanning.follows(patterns)
+spec fn has_scanned_all(scanning: Scanner, automaton: Automaton) -> Bool {
+  scanning.follows(automaton)
     and scanning.resumed_at == 0
     and scanning.position == scanning.text.size
 }
@@ -74,46 +74,46 @@ pub fn Writer.add_mask(edit self, edit out: List<u8>) {
 }
 
 // Takes more of the text that the latest mask covers, and adds the settings that end in it.
-pub fn Writer.add_covered(edit self, patterns: Automaton, covered: [u8], edit out: List<u8>) {
+pub fn Writer.add_covered(edit self, automaton: Automaton, covered: [u8], edit out: List<u8>) {
   spec done = (old @settings.text).size
-  proved require @follows(patterns) and @unscanned() == []
-  claim @follows(patterns) and @unscanned() == [] and @has_added(old @written, old out, out)
+  proved require @follows(automaton) and @unscanned() == []
+  claim @follows(automaton) and @unscanned() == [] and @has_added(old @written, old out, out)
   claim @settings.text == old @settings.text + covered
   claim @written == adding.with_settings(@patterns, old @written, @settings.text, done)
 
   for byte in covered {
-    if @settings.step(byte) { @add_setting(patterns, edit out) }
+    if @settings.step(byte) { @add_setting(automaton, edit out) }
   }
 }
 
 // Adds the setting that was just found, unless a match would end in it.
-fn Writer.add_setting(edit self, patterns: Automaton, edit out: List<u8>) {
-  proved require @follows(patterns) and @unscanned() == []
-  claim @follows(patterns) and @unscanned() == [] and @has_added(old @written, old out, out)
+fn Writer.add_setting(edit self, automaton: Automaton, edit out: List<u8>) {
+  proved require @follows(automaton) and @unscanned() == []
+  claim @follows(automaton) and @unscanned() == [] and @has_added(old @written, old out, out)
   claim @written == adding.with_setting(@patterns, old @written, @settings.code)
 
   setting = @settings.code
-  var trial = @scanner else Scanner.new(patterns)
+  var trial = @scanner else Scanner.new(automaton)
   for at, byte in setting {
     invariant every size in 1..=at { not ends_in_match(@patterns, @written + setting[..size]) }
 
     proof adding.follows_settled(@patterns, @settled, trial.text + [byte])
     prove @written + setting[..at + 1] == @settled + (trial.text + [byte])
-    if ends_match(edit trial, patterns, byte) { return }
+    if ends_match(edit trial, automaton, byte) { return }
   }
 
   out.extend(setting)
   @written = proof_only(@written + setting)
   @recent = trial.text
   @scanner = trial
-  @stop_if_settled(patterns)
+  @stop_if_settled(automaton)
 }
 
 // Adds text that has no match of its own. A byte that would finish one that began in a setting
 // gets a mask, since it's too late to leave the setting out.
-pub fn Writer.add_text(edit self, patterns: Automaton, text: [u8], edit out: List<u8>) {
-  proved require @follows(patterns) and has_no_match(@patterns, @unscanned() + text)
-  claim @follows(patterns) and @has_added(old @written, old out, out)
+pub fn Writer.add_text(edit self, automaton: Automaton, text: [u8], edit out: List<u8>) {
+  proved require @follows(automaton) and has_no_match(@patterns, @unscanned() + text)
+  claim @follows(automaton) and @has_added(old @written, old out, out)
   claim @written == adding.with_text(@patterns, @mask, old @written, text)
   claim is_suffix(@unscanned(), (old self).unscanned() + text)
 
@@ -122,7 +122,7 @@ pub fn Writer.add_text(edit self, patterns: Automaton, text: [u8], edit out: Lis
     invariant @written == adding.with_text(@patterns, @mask, old @written, text[..at])
     invariant @unscanned() == (old self).unscanned() and (at == 0 or @unscanned() == [])
 
-    @add_scanned(patterns, text[at], edit out)
+    @add_scanned(automaton, text[at], edit out)
     at += 1
   }
 
@@ -140,25 +140,25 @@ pub fn Writer.add_text(edit self, patterns: Automaton, text: [u8], edit out: Lis
   @recent = proof_only(@recent + text[at..])
 }
 
-fn Writer.add_scanned(edit self, patterns: Automaton, byte: u8, edit out: List<u8>) {
-  proved require @follows(patterns)
-  claim @follows(patterns) and @unscanned() == [] and @has_added(old @written, old out, out)
+fn Writer.add_scanned(edit self, automaton: Automaton, byte: u8, edit out: List<u8>) {
+  proved require @follows(automaton)
+  claim @follows(automaton) and @unscanned() == [] and @has_added(old @written, old out, out)
   claim @written == adding.with_byte(@patterns, @mask, old @written, byte)
 
   proof adding.follows_settled(@patterns, @settled, @recent + [byte])
   edit scanning = @scanner else panic("the output isn't being scanned")
-  if ends_match(edit scanning, patterns, byte) { return @add_mask(edit out) }
+  if ends_match(edit scanning, automaton, byte) { return @add_mask(edit out) }
   out.push(byte)
   @written = proof_only(@written + [byte])
   @recent = proof_only(@recent + [byte])
-  @stop_if_settled(patterns)
+  @stop_if_settled(automaton)
 }
 
-fn Writer.stop_if_settled(edit self, patterns: Automaton) {
-  proved require @follows(patterns) and @unscanned() == []
-  claim @follows(patterns) and @unscanned() == []
+fn Writer.stop_if_settled(edit self, automaton: Automaton) {
+  proved require @follows(automaton) and @unscanned() == []
+  claim @follows(automaton) and @unscanned() == []
 
-  if @scanner is some(scanning) and scanning.undecided_from(patterns) == scanning.position {
+  if @scanner is some(scanning) and scanning.undecided_from(automaton) == scanning.position {
     proof adding.follows_settled(@patterns, @settled, @recent)
     @scanner = none
     @settled = @written
@@ -167,16 +167,16 @@ fn Writer.stop_if_settled(edit self, patterns: Automaton) {
 }
 
 // Scans one more byte, and returns whether a match ends with it.
-fn ends_match(edit scanning: Scanner, patterns: Automaton, byte: u8) -> Bool {
-  proved require has_scanned_all(scanning, patterns)
-  claim has_scanned_all(scanning, patterns) and scanning.text == old scanning.text + [byte]
-  claim result == ends_in_match(patterns.patterns, scanning.text)
+fn ends_match(edit scanning: Scanner, automaton: Automaton, byte: u8) -> Bool {
+  proved require has_scanned_all(scanning, automaton)
+  claim has_scanned_all(scanning, automaton) and scanning.text == old scanning.text + [byte]
+  claim result == ends_in_match(automaton.patterns, scanning.text)
 
   var found = List<Match>()
-  scanning.step(patterns, byte, edit found)
+  scanning.step(automaton, byte, edit found)
   prove if found.size > 0 {
     0 <= found[0].start < scanning.text.size
-      and matching.is_match(patterns.patterns, scanning.text[found[0].start..])
+      and matching.is_match(automaton.patterns, scanning.text[found[0].start..])
   }
 
   not found.is_empty()

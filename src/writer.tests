@@ -3,16 +3,16 @@ import ./automaton { Pattern }
 // The pieces have a | between them. One is a mask if it's *, and is under that mask if it begins
 // with +. ^ stands for ESC.
 fn written(pattern: Str, pieces: Str) -> Text {
-  patterns =
+  automaton =
     Automaton.new([Pattern { bytes: pattern.replace("^", "\u{1b}").into_bytes(), owner: 0 }])
-  var writer = Writer.new("*", patterns.patterns), out = List<u8>()
+  var writer = Writer.new("*", automaton.patterns), out = List<u8>()
   for piece in pieces.replace("^", "\u{1b}").split('|') {
     if piece == "*" {
       writer.add_mask(edit out)
     } else if piece.strip_prefix("+") is some(covered) {
-      writer.add_covered(patterns, covered, edit out)
+      writer.add_covered(automaton, covered, edit out)
     } else {
-      writer.add_text(patterns, piece, edit out)
+      writer.add_text(automaton, piece, edit out)
     }
   }
 

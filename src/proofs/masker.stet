@@ -2,7 +2,7 @@
 part of masker
 
 spec fn Search.rules(self, tail: Tail, max_tail: Int) -> Rules {
-  Rules { patterns: @patterns.patterns, mask: tail.writer.mask, max_tail }
+  Rules { patterns: @automaton.patterns, mask: tail.writer.mask, max_tail }
 }
 
 spec fn is_covered(hidden: [Span], start: Int, end: Int) -> Bool {
