@@ -3,6 +3,7 @@ part proofs/tail
 
 import ./automaton { Automaton, Pattern }
 import ./colors
+import ./counter { Counter }
 import ./mask_choice
 import ./spans { Span, Spans }
 import ./writer { Writer }
@@ -11,24 +12,13 @@ import ./spec/masked_stream { is_hidden, is_joined, mask_start, masked }
 import ./spec/matching { is_match }
 import ./spec/suffixes { is_suffix }
 
-// A match that's waiting to be counted. Until its mask is written, a later match may still merge
-// that mask with others.
-type Hit { end: Int, owner: u32 }
-
-type Tally {
-  masks: Int = 0,  // how many have hidden this owner
-  last_mask_start: Int = -1,
-  last_hit_end: Int = 0,
-}
-
 pub type Tail {
   pub readonly writer: Writer,
   pub readonly decided: Int = 0,  // no later match starts before this position
   pub readonly start: Int = 0,    // all that's before this position is written or masked
   pub readonly held: List<u8> = [],
   spans: Spans = Spans.new(),
-  hits: Deque<Hit> = Deque(),
-  tallies: List<Tally>,
+  counter: Counter,
 
   // All that has come in, and every stretch that it was told to hide.
   pub readonly stream: ProofOnly<List<u8>> = proof_only([]),
@@ -57,7 +47,7 @@ pub fn Tail.new(mask: [u8], owner_count: Size, patterns: ProofOnly<List<Pattern>
     and result.hidden == []
     and result.writer.written == []
 
-  Tail { writer: Writer.new(mask, patterns), tallies: List.filled(owner_count, Tally {}) }
+  Tail { writer: Writer.new(mask, patterns), counter: Counter.new(owner_count) }
 }
 
 // The position after the last byte that has come in.
@@ -76,12 +66,8 @@ pub fn Tail.hide(edit self, found: Span, owner: u32) {
   proved require @decided <= found.start and found.end <= @stream.size
   claim @hidden == old @hidden + [found]
 
-  merged = @hide_uncounted(found)
-  edit tally = @tallies[owner]
-  if tally.last_hit_end <= merged.start {
-    tally.last_hit_end = found.end
-    @hits.push_back(Hit { end: found.end, owner })
-  }
+  mask = @hide_uncounted(found)
+  @counter.add_match(found, owner, mask)
 }
 
 // Masks a stretch that needn't be a match, and returns the span of the mask that now covers it.
@@ -134,7 +120,7 @@ pub fn Tail.release(edit self, automaton: Automaton, undecided_from: Int, edit o
 
     proof writes_covered(@writer, @stream, @hidden, done, span.end)
     @writer.add_covered(automaton, @held[done - @start..span.end - @start], edit out)
-    count_hits(span, edit @hits, edit @tallies)
+    @counter.count_mask(span)
     done = span.end
   }
 
@@ -187,13 +173,4 @@ pub spec fn Tail.has_only_hidden_more(self, was: Tail) -> Bool {
 }
 
 // For each owner, how many of the masks that were written hide one of its patterns.
-pub fn Tail.counts(self) -> List<Int> { @tallies.map(tally => tally.masks) }
-
-fn count_hits(mask: Span, edit hits: Deque<Hit>, edit tallies: [Tally]) {
-  while hits.first() is some(hit) and hit.end <= mask.end {
-    edit tally = tallies[hit.owner]
-    if tally.last_mask_start != mask.start { tally.masks += 1 }
-    tally.last_mask_start = mask.start
-    hits.pop_front()
-  }
-}
+pub fn Tail.counts(self) -> List<Int> { @counter.counts() }
