@@ -1,11 +1,13 @@
+import ./helpers { with_carets, with_esc }
+
 // ^ stands for ESC, and the result has a space between settings.
 fn settings_in(text: Str) -> Text {
   var finder = Finder.new(), found = List<Text>()
-  for byte in text.replace("^", "\u{1b}").bytes {
+  for byte in with_esc(text).bytes {
     if finder.step(byte) { found.push(finder.code.utf8_lossy()) }
   }
 
-  found.join(" ").replace("\u{1b}", "^")
+  with_carets(found.join(" "))
 }
 
 test settings_in {

@@ -4,6 +4,7 @@ import random
 import unix
 import server/scenarios { CommandResult, becomes_true, read_file, run_command, start_command }
 import ./automaton { Pattern }
+import ./helpers { pick, with_carets, with_esc }
 import ./model
 import ./model_forms
 
@@ -254,7 +255,7 @@ const terminal_codes = """
 
 test "a secret is masked whichever terminal's codes interrupt it" with scenarios {
   with_secrets("A=hunter2", tool => {
-    for code in terminal_codes.replace("^", "\u{1b}").words() {
+    for code in with_esc(terminal_codes).words() {
       interrupted = "h u n t e r 2".replace(" ", code)
       bare = code.replace("\u{1b}(B", "").replace("\u{f}", "")
       settings = if bare.ends_with("m") { bare.repeat(6) } else { "" }
@@ -265,9 +266,9 @@ test "a secret is masked whichever terminal's codes interrupt it" with scenarios
 
 // Returns the masked log and then the counts. ^ stands for ESC.
 fn Tool.colored(self, log: Str) -> Text {
-  result = @run("secrets --counts /dev/stdout", input: log.replace("^", "\u{1b}"))
+  result = @run("secrets --counts /dev/stdout", input: with_esc(log))
   expect result.exit_code == 0 and result.stderr == ""
-  result.stdout.replace("\u{1b}", "^")
+  with_carets(result.stdout)
 }
 
 test "grep's colors stay right when they begin or end in a secret" with scenarios {
@@ -299,18 +300,18 @@ test "each mask is followed by its own settings" with scenarios {
   })
 }
 
-test "settings are put back for every mask and form, and with --basic" with scenarios {
-  if each(Scope.all) is :full {
-    with_scope(:full, "A=hunter2\nB=p@ss word*\n", tool => {
-      expect tool.colored("aHVu^[32mdGVyMg=^[0m= ?p=p%4^[1m0ss+word* 68756e^[0m74657232.\n")
-        == "###^[32m^[0m ?p=###^[1m ###^[0m.\nA 2\nB 1\n"
-    })
-  } else {
-    with_scope(:basic, "A=hunter2\n", tool => {
-      expect tool.colored("^[31mhun^[0mter2 ok, 68756e^[1m74657232.\n")
-        == "^[31m***^[0m ok, 68756e^[1m74657232.\nA 1\n"
-    })
-  }
+test "settings are put back for encoded forms, and after a mask that isn't ***" with scenarios {
+  with_scope(:full, "A=hunter2\nB=p@ss word*\n", tool => {
+    expect tool.colored("aHVu^[32mdGVyMg=^[0m= ?p=p%4^[1m0ss+word* 68756e^[0m74657232.\n")
+      == "###^[32m^[0m ?p=###^[1m ###^[0m.\nA 2\nB 1\n"
+  })
+}
+
+test "settings are put back with --basic, which leaves colored hex as it is" with scenarios {
+  with_scope(:basic, "A=hunter2\n", tool => {
+    expect tool.colored("^[31mhun^[0mter2 ok, 68756e^[1m74657232.\n")
+      == "^[31m***^[0m ok, 68756e^[1m74657232.\nA 1\n"
+  })
 }
 
 test "a setting that's only partly under a mask isn't put back" with scenarios {
@@ -743,8 +744,6 @@ test "no secret can be read from the output, even with the help of the masks" (s
     },
   )
 }
-
-fn pick(edit rng: random.Rng, choices: [Str]) -> Text { choices[rng.below(choices.size)] }
 
 // It has this many bytes apart from its color code, and no space around it.
 fn random_line(edit rng: random.Rng, size: Int) -> Text {

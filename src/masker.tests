@@ -1,4 +1,5 @@
 import random
+import ./helpers { pick }
 import ./model
 
 // The patterns belong to two owners in turn.
@@ -67,8 +68,6 @@ const noises: List<Text> = [
   "\u{1b}[",
   "\u{1b}[1",
 ]
-
-fn pick(edit rng: random.Rng, choices: [Text]) -> Str { choices[rng.below(choices.size)] }
 
 fn random_patterns(edit rng: random.Rng) -> List<List<u8>> {
   shortest = 1 + rng.below(5)

@@ -1,12 +1,13 @@
 import ./automaton { Pattern }
+import ./helpers { with_esc }
 
 data Scan { matches: List<(Int, Int)> = [], undecided_from: Int }
 
 // In both the pattern and the text, ^ stands for ESC.
 fn scan(pattern: Str, text: Str) -> Scan {
-  automaton = Automaton.new([Pattern { bytes: pattern.bytes.replace("^", "\u{1b}"), owner: 0 }])
+  automaton = Automaton.new([Pattern { bytes: with_esc(pattern).into_bytes(), owner: 0 }])
   var scanner = Scanner.new(automaton), matches = List<(Int, Int)>()
-  for at, byte in text.bytes.replace("^", "\u{1b}") {
+  for at, byte in with_esc(text).bytes {
     var found = List<Match>()
     scanner.step(automaton, byte, edit found)
     for each in found { matches.push_unique((each.start, at + 1)) }

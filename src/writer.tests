@@ -1,12 +1,12 @@
 import ./automaton { Pattern }
+import ./helpers { with_carets, with_esc }
 
 // The pieces have a | between them. One is a mask if it's *, and is under that mask if it begins
 // with +. ^ stands for ESC.
 fn written(pattern: Str, pieces: Str) -> Text {
-  automaton =
-    Automaton.new([Pattern { bytes: pattern.replace("^", "\u{1b}").into_bytes(), owner: 0 }])
+  automaton = Automaton.new([Pattern { bytes: with_esc(pattern).into_bytes(), owner: 0 }])
   var writer = Writer.new("*", automaton.patterns), out = List<u8>()
-  for piece in pieces.replace("^", "\u{1b}").split('|') {
+  for piece in with_esc(pieces).split('|') {
     if piece == "*" {
       writer.add_mask(edit out)
     } else if piece.strip_prefix("+") is some(covered) {
@@ -16,7 +16,7 @@ fn written(pattern: Str, pieces: Str) -> Text {
     }
   }
 
-  out.utf8_lossy().replace("\u{1b}", "^")
+  with_carets(out)
 }
 
 test written {
