@@ -15,7 +15,7 @@ import subprocess
 import urllib.parse
 import xml.sax.saxutils
 
-NOISE = [b"\n", b"\r\n", b"\x1b[01;31m\x1b[K", b"\x1b(B\x1b[m"]
+from noise import NOISE, mask_of
 
 # Each has one byte to try, at a place that varies, and all the quotes so that its forms differ.
 SECRETS = [b"k%03d" % byte + b"x" * (byte % 5) + bytes([byte]) + b"'\"\\&z" for byte in range(256)]
@@ -134,10 +134,6 @@ def cases(secret, is_basic):
 
 def interrupted(form):
     return b"".join(NOISE[i % len(NOISE)] * (i > 0) + bytes([byte]) for i, byte in enumerate(form))
-
-
-def mask_of(text):
-    return b"***" + b"".join(re.findall(rb"\x1b\[[0-?]*m", text.translate(None, b"\r\n\x0f")))
 
 
 for secret, is_basic in itertools.product(SECRETS, [False, True]):

@@ -5,22 +5,32 @@ import html
 import json
 import os
 import random
-import re
 import string
 import subprocess
 import urllib.parse
 
+from noise import NOISE, mask_of
+
 COMMAND = [os.environ["PROGRAM"], "secrets", "--counts", "counts"]
-NOISE = ["\n", "\r\n", "\x1b[01;31m\x1b[K", "\x1b(B\x1b[m"]
+rng = random.Random(1)
+
+
+def in_percent(text):
+    return urllib.parse.quote(text, safe="")
+
+
+def in_base64(text):
+    return base64.b64encode(text.encode()).decode()
+
+
 ENCODERS = [
     lambda secret: secret,
     lambda secret: json.dumps(secret)[1:-1],
-    lambda secret: urllib.parse.quote(secret, safe=""),
+    in_percent,
     lambda secret: html.escape(secret).replace("&#x27;", "&#39;"),
-    lambda secret: base64.b64encode(secret.encode()).decode(),
+    in_base64,
     lambda secret: base64.urlsafe_b64encode(secret.encode()).decode().rstrip("="),
 ]
-rng = random.Random(1)
 
 
 def new_secret(size):
@@ -28,26 +38,23 @@ def new_secret(size):
 
 
 def interrupted(form):
-    return form[0] + "".join(rng.choice(NOISE) + c if rng.random() < 0.1 else c for c in form[1:])
-
-
-def mask_of(text):
-    return "***" + "".join(re.findall(r"\x1b\[[0-?]*m", text))
+    first, *rest = [char.encode() for char in form]
+    return first + b"".join(rng.choice(NOISE) + char if rng.random() < 0.1 else char for char in rest)
 
 
 def write_secrets(secrets):
     with open("secrets", "w") as file:
         for i, secret in enumerate(secrets):
-            print(f"S{i}:base64={base64.b64encode(secret.encode()).decode()}", file=file)
+            print(f"S{i}:base64={in_base64(secret)}", file=file)
 
 
 def test_many_secrets_and_a_huge_one(command):
     secrets = [new_secret(rng.randint(12, 48)) for _ in range(10_000)] + [new_secret(100_000)]
     write_secrets(secrets)
-    filler = ".\n" + "[12:00:01] \x1b[32mCompiling\x1b[0m src/parser/tokens.c (42 of 97).\n" * 10 + ":"
+    filler = b".\n" + b"[12:00:01] \x1b[32mCompiling\x1b[0m src/parser/tokens.c (42 of 97).\n" * 10 + b":"
     forms = [interrupted(encode(secret)) for secret in secrets for encode in ENCODERS]
-    result = subprocess.run(command, input=filler.join(forms).encode(), capture_output=True, check=True)
-    assert result.stdout == filler.join(mask_of(form) for form in forms).encode()
+    result = subprocess.run(command, input=filler.join(forms), capture_output=True, check=True)
+    assert result.stdout == filler.join(mask_of(form) for form in forms)
     assert open("counts").read() == "".join(f"S{i} {len(ENCODERS)}\n" for i in range(len(secrets)))
 
 
@@ -64,12 +71,11 @@ def test_a_key_of_many_lines(command):
 def test_the_largest_value_with_every_form():
     secret = "\n".join(new_secret(40) for _ in range(200))[:8192]
     write_secrets([secret])
-    percent, digits = ENCODERS[2], ENCODERS[4]
     texts = [secret, secret.split("\n")[100].strip()]
-    forms = [outer(inner(text)) for text in texts for inner in ENCODERS for outer in [percent, digits]]
+    forms = [outer(inner(text)) for text in texts for inner in ENCODERS for outer in [in_percent, in_base64]]
     forms = [interrupted(form) for form in forms]
-    result = subprocess.run(COMMAND, input=" | ".join(forms).encode(), capture_output=True, check=True)
-    assert (result.stdout, result.stderr) == (" | ".join(map(mask_of, forms)).encode(), b"")
+    result = subprocess.run(COMMAND, input=b" | ".join(forms), capture_output=True, check=True)
+    assert (result.stdout, result.stderr) == (b" | ".join(map(mask_of, forms)), b"")
     assert open("counts").read() == f"S0 {len(forms)}\n"
 
 
