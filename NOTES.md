@@ -14,21 +14,14 @@ All but 8 hold both with and without `--basic`.
 10. If the value of a `NAME=VALUE` starts with a quote, either the list is refused or the value is masked without its quotes.
 
 ## Other rules that a user would notice
-- A wrap is only CR and LF. One that adds an indent or a prefix, or that drops a space, isn't stepped over.
 - A color setting is put back as soon as its mask is written and is known to cover it, even if that mask can still grow. That goes for the mask of a partial match too.
 - A mask that's written because the tail reached its bound counts only if the match is then completed.
-- If every mask could be part of a form, the list is refused.
 - A match may begin or end inside a color code, and then that part of the code is masked.
-- A line that ends with the start of a form is held from there, with its line break, until more text comes. No timer releases it.
-- At the end of the input, a partial match is released unchanged. After a failed read or a signal it's dropped, and no counts are written.
+- After a failed read or a signal, the tail is dropped and no counts are written.
 - A secret's own line breaks and color codes needn't appear in the log for it to match, except where a form escapes or encodes them.
-- A value's size as listed includes any quotes and spaces around it, and decides for all its readings.
-- In longer base64 data, the digit at each end that the secret shares with its neighbor may stay. It has at most four of the secret's bits.
-- A value is masked both with and without the spaces and line breaks around it. So it is with the quotes around a `NAME=VALUE`.
-- A value that's empty or all noise is refused. There's no minimum size, so a very short secret masks much innocent text.
+- A value that's empty, or has only line breaks and color codes, is refused. There's no minimum size, so a very short secret masks much innocent text.
 - A value of `=` signs is accepted if it's in quotes, or has white space between them, since no bare token ends like that.
 - An empty list masks nothing, and gets a warning.
-- A count is always shown, even if its digits happen to be a secret.
 - An error message never quotes an unknown option, since that could be a secret.
 - `--counts` may not name the list of secrets.
 - Only the exact names `/dev/stdout` and `/dev/stderr` may send the counts to the log's file. So `--counts /dev/fd/1 > f` is refused.

@@ -1,19 +1,42 @@
 # logmask
 
-A pipe that hides known secrets in live build output. It finds them when they're escaped or encoded, even twice, or interrupted by color codes and line breaks. It holds back only the text that might still become a match.
+logmask keeps passwords, tokens and keys out of a build's log while people watch it live. You give it a list of secrets and pipe the build through it, and it prints the log with a *mask*, normally `***`, in place of each secret. It finds a secret even when it's escaped or encoded, once or twice, or interrupted by color codes and line breaks. Read [What isn't masked](#what-isnt-masked) before you rely on it.
+
+## Masking a build as it runs
+
+Run these commands in bash, from this folder. The function `build` stands for your own build command. It shows two secrets, and then fails with the exit code 7.
 
     stet build -o tmp/logmask
+    printf 'DB=p@ss word\nTOKEN=hunter2\n' > tmp/secrets
+    build() {
+      echo 'connecting to db://me:p%40ss%20word@host'
+      sleep 1
+      echo 'error: hunter2 (aHVudGVyMg==) was rejected' >&2
+      return 7
+    }
 
-    $ printf 'DB=p@ss word\nTOKEN=hunter2\n' > tmp/secrets
-    $ printf 'db://me:p%%40ss%%20word@host\nhun\033[Kter\n2 is aHVudGVyMg==\n' | tmp/logmask tmp/secrets
-    db://me:***@host
-    *** is ***
+    set -o pipefail
+    build 2>&1 | tmp/logmask tmp/secrets
+    echo "exit code $?"
+
+The first line of the log appears at once, and the rest a second later:
+
+    connecting to db://me:***@host
+    error: *** (***) was rejected
     DB 1
     TOKEN 2
+    exit code 7
 
-The log goes to standard output. When it ends, the number of masks that hid each secret goes to standard error, or to the file that `--counts` names. Remember `2>&1` on the build, so that its errors are masked too.
+- **Write `2>&1` after the build.** Without it, the build's errors go around the pipe and aren't masked.
+- **Use `set -o pipefail` to keep the build's exit code.** Without it, the pipe has logmask's code, and a failed build looks like a success. With it, the pipe has the build's code unless logmask fails too. In bash, `${PIPESTATUS[0]}` right after the pipe is always the build's own.
 
-The exit code is 0 whether or not anything was masked, 2 for bad arguments, a bad list or a failed read, and 3 if the log or the counts couldn't be written.
+The log goes to standard output. When it ends, the *counts* go to standard error, or to the file that `--counts` names. They say how many masks hid each secret.
+
+logmask holds back only the *tail*, which is the text that might still become a secret. So a line that ends like the start of a secret is held from there, with its line break, until more text comes. No timer releases it.
+
+### Exit codes and files
+
+logmask's own exit code is 0 whether or not anything was masked, 2 for bad arguments, a bad list or a failed read, and 3 if the log or the counts couldn't be written.
 
 It also exits with 2, before it reads the log, if standard input and output are one regular file, or if `--counts` names the regular file that's either of them, by any path. But `--counts /dev/stdout` and `--counts /dev/stderr` add the counts after the log, even under `> f 2>&1`. To send both streams to one file, write `2>&1` and not `> f 2> f`. That's accepted, but it opens the file twice, so the counts overwrite the start of the log.
 
@@ -32,17 +55,15 @@ A value that's written as only `=` signs, with or without white space around the
 
 `NAME:base64=VALUE` takes any value literally. CRLF lists, `A=ab#cd`, `A=pa\ss`, `A="it's"` and `A=ab"cd` are fine as they are.
 
-Nothing in a value is interpreted but the white space and the quotes around it. So the backslashes that `printf %q` adds, or a pasted no-break space, are taken as part of the secret.
+Nothing in a value is interpreted but the white space and the quotes around it, and the value is masked both with and without those. Only a `NAME=VALUE` has its quotes taken off.
 
 The list can't be standard input, since the log is read from there.
 
-A build may indent a key, or put a prefix on each of its lines. So a value is also split at every CR and LF, and each line is masked by itself, without the white space around it and in every form. Those masks count for its secret. There are two limits:
-- The value has to be valid UTF-8. A binary one is only masked whole.
-- The trimmed line has to have 16 bytes or more, not counting color codes. A shorter one, such as `}` or the last few digits of a key, is only masked as part of the whole value.
+A build may indent a key, or put a prefix on each of its lines. So a value is also split at every CR and LF, and each line is masked by itself, without the white space around it and in every form. Those masks count for its secret. Short lines and binary values are [left out](#what-isnt-masked).
 
 ## The forms that are masked
 
-The *basic* forms are always watched. With `--basic` they're the only ones, which suits very large lists.
+A *form* is one way that a secret may be spelled in the log. The *basic* forms are always watched. With `--basic` they're the only ones, which suits very large lists.
 
 | Form | What changes |
 |-|-|
@@ -79,16 +100,37 @@ So is a second layer, over anything in either table but Hex:
 
 That finds a registry login, which is base64 within base64, a URL that was quoted twice, and base64 in PHP's JSON. In either layer, base64's last digit and padding are masked too where the data ends there.
 
-These aren't found:
+Any form may be interrupted anywhere by CR, LF and color codes. A color code is `ESC [`, parameters and a letter, or the `ESC ( B` or SI byte that `tput sgr0` adds. A line break may fall inside a code, too.
+
+A *match* is a stretch of the log that spells a form, and a *partial match* is one that spells the start of a form. Every match is masked. So is a partial match that color codes or line breaks stretch past the [bound on the tail](#speed-and-memory), though it may be innocent. That can happen sooner with `--basic`, which lowers the bound.
+
+The mask is the first of `***`, `###`, `~~~`, `███` and `¤¤¤` that can't overlap a form, so it changes if a secret or one of its long lines starts or ends with `*`. If they all could, the list is refused.
+
+## What isn't masked
+
+Only the listed secrets are masked, and only in the forms above.
+
+These spellings aren't found:
 - a third layer;
 - a mix of spellings within one layer;
 - a copy with a wrap or a color code that was added between the layers;
 - bash's `$'…'` spelling; or
 - a secret in a log that's in UTF-16.
 
-A value of more than 8,192 bytes as listed (after decoding, for `:base64`) gets only the basic forms, and so do its lines. Unless there's `--basic`, a warning on standard error gives its line number before the log is read. The exit code is unaffected.
+These interruptions hide a secret from logmask:
+- A wrap is only CR and LF. One that adds an indent or a prefix, or that drops a space, isn't stepped over.
+- A color code that's interrupted by another code counts as ordinary text. So does any other escape sequence, such as a terminal's hyperlink.
 
-Any form may be interrupted anywhere by CR, LF and color codes. A color code is `ESC [`, parameters and a letter, or the `ESC ( B` or SI byte that `tput sgr0` adds. A line break may fall inside a code, too. A code that's interrupted by another code counts as ordinary text.
+Some secrets are watched for less than you might expect:
+- A value of more than 8,192 bytes gets only the basic forms, and so do its lines. That's its size as listed, with any quotes and spaces around it, or after decoding for `:base64`. Unless there's `--basic`, a warning on standard error gives its line number before the log is read. The exit code is unaffected.
+- A value that isn't valid UTF-8 is only masked whole, and not line by line.
+- A line of a value is masked by itself only if it has 16 bytes or more, once it's trimmed and not counting color codes. A shorter one, such as `}` or the last few digits of a key, is only masked as part of the whole value.
+- The backslashes that `printf %q` adds to a value in the list, or a pasted no-break space, are taken as part of the secret. So the real secret isn't masked.
+
+These pieces of a secret may show:
+- In longer base64 data, the digit at each end that the secret shares with its neighbor may stay. It has at most four of the secret's bits.
+- If the input ends in a partial match, that's released unchanged. So a build that's killed while it prints `hunter2` may leave `hunter` in the log.
+- A count is always shown, even if its digits happen to be a secret.
 
 ## Colors after a mask
 
@@ -127,7 +169,13 @@ A secret that begins with a long repeat can make it far slower, if the log has t
 
 ## What's proved, and what's only tested
 
-These are proved from standard input to standard output, with and without `--basic`, for every list, every log and every way that the reads split it. The numbers are those of the rules in NOTES.md. A *partial match* is text that's the start of a form, and the *tail* is the text that's held back.
+The masking itself is proved, for every log and however it arrives. Nothing that logmask watches for can be read from the log that it writes, even if it's stopped partway. It masks other text only in two rare cases, to be safe. It holds back only what might still become a secret, up to a bound that depends only on what it watches for.
+
+What it watches for is mostly only tested. A secret as it was read from the list is proved to be watched, but reading the list and spelling the escaped and encoded forms are tested. So are the counts, the messages and the exit codes. Nothing is proved about speed, or about memory beyond the text that's held back.
+
+### What's proved, in detail
+
+These are proved from standard input to standard output, with and without `--basic`, for every list, every log and every way that the reads split it. The numbers are those of the rules in NOTES.md.
 1. No watched form of a secret, or of a line of 16 bytes or more of a UTF-8 secret, can be read from any part of the log that's written, even with its color codes and line breaks taken out. That holds after every write, so a failure or a signal can't break it.
 2. The finished log depends only on the list and the whole input, and not on the reads.
 3. Every match is masked, and overlapping matches share one mask. All other bytes come out once and in order, with two exceptions. A partial match is masked if it outgrows the bound on the tail. So is a byte that would finish a form that began in a setting that was put back.
@@ -136,14 +184,14 @@ These are proved from standard input to standard output, with and without `--bas
 6. A name that contains a form is replaced by the mask before the counts are written.
 
 Also proved, about color codes and line breaks:
-- A line break or a color code is stepped over wherever it's put in a form, and so is a line break inside a code. But a code inside another code turns the outer one into ordinary text, so a secret that they interrupt isn't masked.
+- A line break or a color code is stepped over wherever it's put in a form, and so is a line break inside a code. That doesn't go for a code inside another code.
 - Each mask is directly followed by the color settings that it wholly covers, each once and in order. Nothing else that it covers is put back. The two exceptions under "Colors after a mask" apply only to a log that would otherwise show a form.
 - If no mask covers a color setting, the log is just the input with masks in place of what they cover.
 
 About what's watched:
 - Nothing is watched but the forms of the values and their long lines. So a shorter line, or a line of a binary value, isn't masked by itself.
 - The choice between all forms and just the basic ones is right: it's the basic ones exactly when there's `--basic` or the value is over 8,192 bytes. Which forms each choice gives is only tested.
-- Every byte of a whole match that's masked with `--basic` is masked without it too, though it may then be put back as part of a setting. That needn't hold for a partial match, since longer forms raise the bound on the tail.
+- Every byte of a match that's masked with `--basic` is masked without it too, though it may then be put back as part of a setting. That needn't hold for a partial match, since longer forms raise the bound on the tail.
 - The mask that's chosen is the first of `***`, `###`, `~~~`, `███` and `¤¤¤` that can't overlap a form. One is found whenever there is one.
 
 About the run:
@@ -152,7 +200,8 @@ About the run:
 - The log isn't read or written unless the list and the files have been accepted. No file is changed but by writing the log or the counts.
 - The counts aren't written until the whole log has been, and a run that succeeds skips neither.
 
-Where the proofs stop:
+### What's only tested, in detail
+
 - Apart from that rule on quotes, reading the values and their sizes from the list is only tested. The other proofs are about the values as they were read, so a secret that's misread isn't protected.
 - Only the verbatim form is proved to be watched. That the other forms in the tables are watched and rightly spelled, in one layer or two, is only tested: for every byte against a model, and for most forms against Python's encoders or bash. That goes for base64 too, where only the arithmetic of which digits come wholly from the secret is proved.
 - That real terminals' color codes are the ones described above is only tested.
@@ -163,4 +212,20 @@ Where the proofs stop:
 
 Tests also compare the output with the slow model's after every read, and run the built program on live pipes, with 10,000 secrets, with one of 8,192 bytes and one of 100 KB, with a key of 2,000 lines, with its streams redirected to files, under floods of noise, and with SIGINT, SIGTERM and SIGHUP.
 
-The six numbered rules are claims on `mask_log` and `run` in src/main.stet, where a form is whatever `forms.of` returns. The size of the bound is a claim on `Masker.new`, the rule on quotes is one on `secrets.parse`, and the comparison with `--basic` is `hides_basic_match`. The two on color settings are `is_simple_if_clean` and `is_simple_without_settings`. To check what they say, read src/spec/expected.stet, src/spec/matching.stet, src/spec/adding.stet, `last_setting` in src/colors.stet and `reading` in src/noise.stet. The claims on stepping over codes and line breaks are `is_stepped_over` and `noise_byte_changes_nothing`, in src/noise.stet. The files in src/proofs/ and src/spec/proofs/ have the reasons.
+## Finding your way in the code
+
+| Where | What's there |
+|-|-|
+| src/main.stet | The command, with all its reading and writing |
+| `secrets`, `forms`, `spellings`, `sixbit`, `mask_choice` | The start of a run, which reads the list, works out the forms and chooses the mask |
+| `masker`, `prefilter`, `scanner`, `automaton`, `positions`, `noise` | The search for matches, which `masker` drives |
+| `tail`, `spans`, `writer`, `colors`, `counter` | Holding text back, writing it with its masks and colors, and counting |
+| src/spec/ | The terms that claims are stated in. None of it runs |
+| src/proofs/, src/spec/proofs/ | Why the claims hold. None of it runs either |
+| src/*.tests | Each module's tests, the slow models and shared helpers |
+| src/scenarios/ | Tests of the whole command on a simulated machine, with a file for each subject |
+| test/ | Scripts that run the built program |
+
+`stet prove` proves the claims, and `stet test --scripts` runs the tests and the scripts.
+
+The six numbered rules are claims on `mask_log` and `run` in src/main.stet, where a form is whatever `forms.of` returns. The size of the bound is a claim on `Masker.new`, the rule on quotes is one on `secrets.parse`, and the comparison with `--basic` is `hides_basic_match`. The two on color settings are `is_simple_if_clean` and `is_simple_without_settings`. To check what they say, read src/spec/expected.stet, src/spec/matching.stet, src/spec/adding.stet, `last_setting` in src/colors.stet and `reading` in src/noise.stet. The claims on stepping over codes and line breaks are `is_stepped_over` and `noise_byte_changes_nothing`, in src/noise.stet.
